@@ -1,0 +1,117 @@
+// The measured lines, and where Bragg's law puts them for a given cell.
+
+must only panic explicitly
+
+import math { pi }
+import extra/dual { Dual, Elementary }
+import ./cell { Cell }
+
+// An indexed peak. Its angle is in degrees, and its weight is usually 1/σ² of that angle. A line
+// of weight 0 takes no part in the fit.
+pub data Line { h: Int, k: Int, l: Int, two_theta: F64, weight: F64 = 1.0 }
+
+pub fn Line.is_fitted(self) -> Bool { @weight > 0.0 }
+
+pub data Pattern { wavelength: F64, lines: List<Line> }
+
+// Returns each line's measured angle less its calculated one, or none where the cell gives it none.
+pub fn Pattern.residuals(self, cell: Cell) -> List<F64?> {
+  claim result.size == @lines.size
+
+  metric = metric_of(parameters_of(cell), @wavelength)
+  @lines.map(line => metric.two_theta(line).map(angle => line.two_theta - angle))
+}
+
+// Returns the sum of weight × residual², or none if the cell gives a fitted line no angle.
+pub fn Pattern.misfit(self, cell: Cell) -> F64? {
+  metric = metric_of(parameters_of(cell), @wavelength)
+  var total = 0.0
+  for line in @lines {
+    if not line.is_fitted() { continue }
+    residual = line.two_theta - (try metric.two_theta(line))
+    total += line.weight * residual * residual
+  }
+
+  total
+}
+
+// A line's residual, and the derivative of its calculated angle along each of some directions.
+pub data Slopes { line: Size, weight: F64, residual: F64, along: List<F64> }
+
+// Returns the slopes of the fitted lines, for a cell that has a misfit. They're with respect to
+// relative changes of the parameters, which makes them alike in size whatever the unit of length.
+pub fn Pattern.slopes(self, cell: Cell, directions: [Cell]) -> List<Slopes> {
+  [a, b, c, alpha, beta, gamma] = Dual.variables([1.0; 6])
+  scaled = [
+    a * cell.a,
+    b * cell.b,
+    c * cell.c,
+    alpha * cell.alpha,
+    beta * cell.beta,
+    gamma * cell.gamma,
+  ]
+  metric = metric_of(scaled, @wavelength)
+
+  var slopes = List<Slopes>()
+  for position, line in @lines {
+    if not line.is_fitted() { continue }
+    angle =
+      metric.two_theta(line) else panic("a cell with a misfit gives each fitted line an angle")
+    along = directions.map(direction => dot(angle.d, parameters_of(direction)))
+    slopes.push(Slopes {
+      line: position,
+      weight: line.weight,
+      residual: line.two_theta - angle.v,
+      along,
+    })
+  }
+
+  slopes
+}
+
+fn parameters_of(cell: Cell) -> [F64; 6] {
+  [cell.a, cell.b, cell.c, cell.alpha, cell.beta, cell.gamma]
+}
+
+fn dot(left: [F64; 6], right: [F64; 6]) -> F64 {
+  var total = 0.0
+  for i in 0..6 { total += left[i] * right[i] }
+  total
+}
+
+// The coefficients of sin²θ as a quadratic form in h, k and l: the reciprocal metric, times λ²/4.
+type Metric<T: Elementary> { hh: T, kk: T, ll: T, kl: T, lh: T, hk: T }
+
+fn metric_of<T: Elementary>(parameters: [T; 6], wavelength: F64) -> Metric<T> {
+  [a, b, c, alpha, beta, gamma] = parameters
+  (sin_alpha, cos_alpha) = (alpha * (pi / 180.0)).sin_cos()
+  (sin_beta, cos_beta) = (beta * (pi / 180.0)).sin_cos()
+  (sin_gamma, cos_gamma) = (gamma * (pi / 180.0)).sin_cos()
+
+  // This is (V / abc)², where V is the cell's volume.
+  fullness = 1.0
+    - cos_alpha * cos_alpha
+    - cos_beta * cos_beta
+    - cos_gamma * cos_gamma
+    + 2.0 * cos_alpha * cos_beta * cos_gamma
+
+  (x, y, z) = (0.5 * wavelength / a, 0.5 * wavelength / b, 0.5 * wavelength / c)
+  Metric {
+    hh: x * x * sin_alpha * sin_alpha / fullness,
+    kk: y * y * sin_beta * sin_beta / fullness,
+    ll: z * z * sin_gamma * sin_gamma / fullness,
+    kl: 2.0 * y * z * (cos_beta * cos_gamma - cos_alpha) / fullness,
+    lh: 2.0 * z * x * (cos_gamma * cos_alpha - cos_beta) / fullness,
+    hk: 2.0 * x * y * (cos_alpha * cos_beta - cos_gamma) / fullness,
+  }
+}
+
+// Returns a line's angle in degrees, or none if its planes are too close together to diffract.
+// Exactly 0° and 180° are left out too, since the angle has no derivative there.
+fn Metric.two_theta(self, line: Line) -> T? {
+  (h, k, l) = (F64(line.h), F64(line.k), F64(line.l))
+  sine = (
+    @hh * (h * h) + @kk * (k * k) + @ll * (l * l) + @kl * (k * l) + @lh * (l * h) + @hk * (h * k)
+  ).sqrt()
+  if 0.0 < sine.real() < 1.0 { sine.asin() * (360.0 / pi) } else { none }
+}

@@ -1,0 +1,53 @@
+// Cells and lines for tests, worked out without the package's own formulas.
+
+import ./cell { Cell, System }
+import ./pattern { Line }
+
+// The wavelength of Cu Kα1, in ångströms.
+pub const copper = 1.5405929
+
+pub table cell_of(system: System) -> Cell {
+  :cubic        => Cell { a: 8.08, b: 8.08, c: 8.08, alpha: 90.0, beta: 90.0, gamma: 90.0 }
+  :tetragonal   => Cell { a: 6.61, b: 6.61, c: 5.98, alpha: 90.0, beta: 90.0, gamma: 90.0 }
+  :orthorhombic => Cell { a: 8.88, b: 5.46, c: 7.15, alpha: 90.0, beta: 90.0, gamma: 90.0 }
+  :hexagonal    => Cell { a: 9.42, b: 9.42, c: 6.88, alpha: 90.0, beta: 90.0, gamma: 120.0 }
+  :rhombohedral => Cell { a: 7.38, b: 7.38, c: 7.38, alpha: 56.1, beta: 56.1, gamma: 56.1 }
+  :monoclinic   => Cell { a: 5.68, b: 15.2, c: 6.52, alpha: 90.0, beta: 118.4, gamma: 90.0 }
+  :triclinic    => Cell { a: 7.12, b: 7.85, c: 5.57, alpha: 89.9, beta: 101.1, gamma: 106.0 }
+}
+
+// Lays the cell's axes out in space, and takes the planes' spacing from their cross products.
+pub fn model_angle(cell: Cell, h: Int, k: Int, l: Int) -> F64 {
+  (alpha, beta, gamma) = (cell.alpha.to_radians(), cell.beta.to_radians(), cell.gamma.to_radians())
+  a = Arrow { x: cell.a, y: 0.0, z: 0.0 }
+  b = Arrow { x: gamma.cos(), y: gamma.sin(), z: 0.0 } * cell.b
+  (x, y) = (beta.cos(), (alpha.cos() - beta.cos() * gamma.cos()) / gamma.sin())
+  c = Arrow { x, y, z: (1.0 - x * x - y * y).sqrt() } * cell.c
+
+  normal = cross(b, c) * F64(h) + cross(c, a) * F64(k) + cross(a, b) * F64(l)
+  spacing = a.x * b.y * c.z / normal.x.hypot(normal.y).hypot(normal.z)
+  2.0 * (copper / (2.0 * spacing)).asin().to_degrees()
+}
+
+data Arrow { x: F64, y: F64, z: F64 }
+Arrow is vector
+
+fn cross(u: Arrow, v: Arrow) -> Arrow {
+  Arrow { x: u.y * v.z - u.z * v.y, y: u.z * v.x - u.x * v.z, z: u.x * v.y - u.y * v.x }
+}
+
+pub fn exact_line(cell: Cell, h: Int, k: Int, l: Int) -> Line {
+  Line { h, k, l, two_theta: model_angle(cell, h, k, l) }
+}
+
+// Returns 36 lines, at exactly the angles that the cell gives them.
+pub fn exact_lines(cell: Cell) -> List<Line> {
+  var lines = List<Line>()
+  for h in 0..3 {
+    for k in [-2, 0, 1, 3] {
+      for l in [-1, 1, 2] { lines.push(exact_line(cell, h, k, l)) }
+    }
+  }
+
+  lines
+}
