@@ -1,0 +1,118 @@
+// A fit in progress, which changes only by a trial step that's accepted or reverted.
+
+must only panic explicitly
+
+import ./cell { Cell, System, has_symmetry }
+import ./pattern { Pattern }
+
+const first_damping = 1e-3
+const damping_factor = 10.0
+
+// Less than this would make no difference to a step, and a damping of 0 could never rise again.
+const least_damping = 1e-24
+
+pub type Outcome = accepted | reverted
+
+// A finished trial step: the damping that it used, and the cell and misfit that it left behind.
+pub data Step { outcome: Outcome, damping: F64, cell: Cell, misfit: F64 }
+
+// A Fit can't be copied, and a Trial holds it until the trial is finished. So no second trial can
+// begin before then.
+pub unique type Fit {
+  pub readonly system: System,
+  pub readonly pattern: Pattern,
+  pub readonly start: Cell,
+  pub readonly starting_misfit: F64,
+  pub readonly cell: Cell,
+  pub readonly misfit: F64,
+  pub readonly damping: F64 = first_damping,
+  pub readonly steps: List<Step> = [],
+}
+  claim @cell.is_possible() and has_symmetry(@cell, @system)
+  claim identical(@pattern.misfit(@cell), some(@misfit))
+  claim every step in @steps { has_symmetry(step.cell, @system) }
+  claim is_descent(@start, @starting_misfit, @steps)
+  claim identical((@cell, @misfit), state_after(@start, @starting_misfit, @steps, @steps.size))
+
+// Returns none if the starting cell gives a fitted line no angle.
+pub fn Fit.new(system: System, start: Cell, take pattern: Pattern) -> Fit? {
+  proved require start.is_possible() and has_symmetry(start, system)
+
+  misfit = try pattern.misfit(start)
+  Fit { system, pattern, start, starting_misfit: misfit, cell: start, misfit }
+}
+
+// A cell on trial. It has no misfit if it's impossible, or gives a fitted line no angle.
+pub unique type Trial { fit: Fit, cell: Cell, misfit: F64? } must finish
+  claim if @misfit is not none {
+    @cell.is_possible()
+      and has_symmetry(@cell, @fit.system)
+      and identical(@fit.pattern.misfit(@cell), @misfit)
+  }
+
+// Tries the cell whose parameters are each larger by their own fraction in `change`.
+pub fn Fit.begin_trial(take self, change: Cell) -> Trial {
+  cell = @system.tie(@cell + @cell * change)
+  misfit = if cell.is_possible() { @pattern.misfit(cell) } else { none }
+  Trial { fit: self, cell, misfit }
+}
+
+pub fn Trial.is_better(self) -> Bool { @misfit is some(misfit) and misfit < @fit.misfit }
+
+pub fn Trial.accept(take self) -> Fit {
+  proved require @is_better()
+  claim result.misfit < old @fit.misfit and identical(result.cell, old @cell)
+
+  Trial { fit, cell, misfit: tried } = take self
+  misfit = tried else panic("a better trial has a misfit")
+  var next = take fit
+  next.steps.push(Step { outcome: :accepted, damping: next.damping, cell, misfit })
+  next.cell = cell
+  next.misfit = misfit
+  next.damping = max(next.damping / damping_factor, least_damping)
+  next
+}
+
+pub fn Trial.revert(take self) -> Fit {
+  claim identical(result.cell, old @fit.cell) and identical(result.misfit, old @fit.misfit)
+
+  Trial { fit, .. } = take self
+  var next = take fit
+  next.steps.push(Step {
+    outcome: :reverted,
+    damping: next.damping,
+    cell: next.cell,
+    misfit: next.misfit,
+  })
+
+  next.damping *= damping_factor
+  next
+}
+
+// Whether each accepted step lowered the misfit, and each reverted one changed nothing.
+pub spec fn is_descent(start: Cell, starting_misfit: F64, steps: [Step]) -> Bool {
+  every position, step in steps {
+    follows(step, state_after(start, starting_misfit, steps, position))
+  }
+}
+
+spec fn follows(step: Step, before: (Cell, F64)) -> Bool {
+  match step.outcome {
+    :accepted => step.misfit < before.1
+    :reverted => identical((step.cell, step.misfit), before)
+  }
+}
+
+// The cell and its misfit after the first `count` steps.
+pub spec fn state_after(
+  start: Cell,
+  starting_misfit: F64,
+  steps: [Step],
+  count: Int,
+) -> (Cell, F64) {
+  if steps.get(count - 1) is some(step) {
+    (step.cell, step.misfit)
+  } else {
+    (start, starting_misfit)
+  }
+}

@@ -1,0 +1,33 @@
+import ./samples { cell_of, copper, exact_lines }
+
+const ones = Cell { a: 1.0, b: 1.0, c: 1.0, alpha: 1.0, beta: 1.0, gamma: 1.0 }
+
+// A fit whose free parameters start 2% too large.
+fn swollen_fit(system: System) -> Fit {
+  truth = cell_of(system)
+  start = system.tie(truth * 1.02)
+  if not start.is_possible() { panic("the sample cells are far from flat") }
+  pattern = Pattern { wavelength: copper, lines: exact_lines(truth) }
+  Fit.new(system, start, pattern) else panic("the sample lines are at low angles")
+}
+
+test "an accepted step moves the cell, keeps its ties and lowers the damping" {
+  lopsided = Cell { a: -0.02, b: 0.3, c: -0.02, alpha: 0.1, beta: 0.1, gamma: 0.1 }
+  trial = swollen_fit(:hexagonal).begin_trial(lopsided)
+  fit = if trial.is_better() { trial.accept() } else { trial.revert() }
+  expect fit.steps
+    == [Step { outcome: :accepted, damping: 1e-3, cell: fit.cell, misfit: fit.misfit }]
+  expect fit.cell.a.is_near(9.42 * 1.02 * 0.98, 1e-12) and fit.cell.b == fit.cell.a
+  expect (fit.cell.alpha, fit.cell.beta, fit.cell.gamma) == (90.0, 90.0, 120.0)
+  expect fit.misfit < fit.starting_misfit and fit.damping == 1e-4
+}
+
+test "a step that's worse, no better or impossible is reverted, and raises the damping" {
+  change = ones * each(0.05, 0.0, -0.9, -1.0, -2.0, 1e308, F64.nan())
+  trial = swollen_fit(each(System.all)).begin_trial(change)
+  fit = if trial.is_better() { trial.accept() } else { trial.revert() }
+  expect fit.steps
+    == [Step { outcome: :reverted, damping: 1e-3, cell: fit.start, misfit: fit.starting_misfit }]
+
+  expect fit.cell == fit.start and fit.misfit == fit.starting_misfit and fit.damping == 1e-2
+}
