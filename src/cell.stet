@@ -85,6 +85,8 @@ const along_gamma = Cell { ..zero, gamma: 1.0 }
 // The ways in which a cell may move, one for each free parameter. Each has a 1 for the parameters
 // that move together, and a 0 for the rest.
 pub fn System.directions(self) -> List<Cell> {
+  claim 1 <= result.size <= 6
+
   match self {
     :cubic => [along_a + along_b + along_c]
     :tetragonal | :hexagonal => [along_a + along_b, along_c]
@@ -95,9 +97,9 @@ pub fn System.directions(self) -> List<Cell> {
   }
 }
 
-// Spreads an amount for each free parameter, by its position, over the parameters that follow it.
-pub fn System.spread(self, amount: fn(Int) -> F64) -> Cell {
+// Spreads an amount for each free parameter over the parameters that move with it.
+pub fn System.spread(self, amounts: [F64; 6]) -> Cell {
   var total = zero
-  for position, direction in @directions() { total += direction * amount(position) }
+  for position, direction in @directions() { total += direction * amounts[position] }
   total
 }

@@ -32,7 +32,7 @@ expect System.all.map(system => system.directions().size) == [1, 2, 3, 2, 2, 4, 
 test "a system's directions are just the moves that its ties allow" {
   system = each(System.all)
   cell = system.tie(skewed)
-  moved = cell + system.spread(position => F64(position + 1))
+  moved = cell + system.spread([1.0, 2.0, 3.0, 4.0, 5.0, 6.0])
   expect system.tie(moved) == moved
-  expect cell + system.spread(_ => 1.0) == system.tie(skewed + 1.0)
+  expect cell + system.spread([1.0; 6]) == system.tie(skewed + 1.0)
 }

@@ -4,7 +4,8 @@ must only panic explicitly
 
 import math { pi }
 import extra/dual { Dual, Elementary }
-import ./cell { Cell }
+import ./cell { Cell, System }
+import ./least_squares { Row, dot }
 
 // An indexed peak. Its angle is in degrees, and its weight is usually 1/σ² of that angle. A line
 // of weight 0 takes no part in the fit.
@@ -35,48 +36,38 @@ pub fn Pattern.misfit(self, cell: Cell) -> F64? {
   total
 }
 
-// A line's residual, and the derivative of its calculated angle along each of some directions.
-pub data Slopes { line: Size, weight: F64, residual: F64, along: List<F64> }
+// What one line asks of a small step: slopes · step = residual. Both sides are multiplied by the
+// square root of its weight.
+pub data Equation { line: Size, slopes: Row, residual: F64 }
 
-// Returns the slopes of the fitted lines, for a cell that has a misfit. They're with respect to
-// relative changes of the parameters, which makes them alike in size whatever the unit of length.
-pub fn Pattern.slopes(self, cell: Cell, directions: [Cell]) -> List<Slopes> {
-  [a, b, c, alpha, beta, gamma] = Dual.variables([1.0; 6])
-  scaled = [
-    a * cell.a,
-    b * cell.b,
-    c * cell.c,
-    alpha * cell.alpha,
-    beta * cell.beta,
-    gamma * cell.gamma,
-  ]
-  metric = metric_of(scaled, @wavelength)
+// Returns the fitted lines' equations, for a cell that has a misfit. There's a slope for each of
+// the system's directions. It's with respect to a relative change, which makes the slopes alike in
+// size whatever the unit of length.
+pub fn Pattern.equations(self, cell: Cell, system: System) -> List<Equation> {
+  var parameters = Dual.variables([1.0; 6])
+  for i, parameter in parameters_of(cell) { parameters[i] *= parameter }
+  metric = metric_of(parameters, @wavelength)
+  directions = system.directions()
 
-  var slopes = List<Slopes>()
+  var equations = List<Equation>()
   for position, line in @lines {
     if not line.is_fitted() { continue }
-    angle =
-      metric.two_theta(line) else panic("a cell with a misfit gives each fitted line an angle")
-    along = directions.map(direction => dot(angle.d, parameters_of(direction)))
-    slopes.push(Slopes {
+    angle = metric.two_theta(line) else panic("a cell with a misfit gives each line an angle")
+    scale = line.weight.sqrt()
+    var slopes = [0.0; 6]
+    for i, direction in directions { slopes[i] = scale * dot(angle.d, parameters_of(direction)) }
+    equations.push(Equation {
       line: position,
-      weight: line.weight,
-      residual: line.two_theta - angle.v,
-      along,
+      slopes,
+      residual: scale * (line.two_theta - angle.v),
     })
   }
 
-  slopes
+  equations
 }
 
 fn parameters_of(cell: Cell) -> [F64; 6] {
   [cell.a, cell.b, cell.c, cell.alpha, cell.beta, cell.gamma]
-}
-
-fn dot(left: [F64; 6], right: [F64; 6]) -> F64 {
-  var total = 0.0
-  for i in 0..6 { total += left[i] * right[i] }
-  total
 }
 
 // The coefficients of sin²θ as a quadratic form in h, k and l: the reciprocal metric, times λ²/4.

@@ -1,4 +1,3 @@
-import ./cell { System }
 import ./samples { cell_of, copper, exact_lines, model_angle }
 
 const silicon = Cell {
@@ -47,15 +46,24 @@ test "a line that can't diffract has no residual, and spoils the misfit only if 
 test "slopes agree with the model's finite differences" {
   system = each(System.all)
   cell = cell_of(system)
-  lines = exact_lines(cell)
-  slopes = Pattern { wavelength: copper, lines }.slopes(cell, system.directions())
-  expect slopes.size == lines.size
-  for row in slopes {
-    Line { h, k, l, .. } = lines[row.line]
+  lines = exact_lines(cell).map(line => Line { ..line, weight: 4.0 })
+  equations = Pattern { wavelength: copper, lines }.equations(cell, system)
+  expect equations.size == lines.size
+  for equation in equations {
+    Line { h, k, l, .. } = lines[equation.line]
     for position, direction in system.directions() {
       nudge = cell * direction * 1e-6
       rise = model_angle(cell + nudge, h, k, l) - model_angle(cell - nudge, h, k, l)
-      expect row.along[position].is_near(rise / 2e-6, 1e-6)
+      expect (equation.slopes[position] / 2.0).is_near(rise / 2e-6, 1e-6)
     }
   }
+}
+
+// If they didn't, a line at the edge of reach could have a misfit and no equation.
+test "dual numbers give the same angles as floats, to the last bit" {
+  system = each(System.all)
+  pattern = Pattern { wavelength: copper, lines: exact_lines(cell_of(system)) }
+  cell = cell_of(system) * each(0.99, 1.0, 1.013)
+  expect pattern.equations(cell, system).map(equation => some(equation.residual))
+    == pattern.residuals(cell)
 }

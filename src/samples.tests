@@ -1,5 +1,6 @@
 // Cells and lines for tests, worked out without the package's own formulas.
 
+import random
 import ./cell { Cell, System }
 import ./pattern { Line }
 
@@ -50,4 +51,29 @@ pub fn exact_lines(cell: Cell) -> List<Line> {
   }
 
   lines
+}
+
+// Returns those lines with uneven weights, and normal errors of 0.01° for a weight of 1.
+pub fn noisy_lines(cell: Cell, seed: Int) -> List<Line> {
+  var rng = random.new(seed), lines = exact_lines(cell)
+  for edit line in lines {
+    line.weight = 0.25 + 3.0 * rng.float()
+    line.two_theta += 0.01 * rng.normal() / line.weight.sqrt()
+  }
+
+  lines
+}
+
+pub fn model_misfit(cell: Cell, lines: [Line]) -> F64 {
+  lines.sum(
+    line => line.weight * (line.two_theta - model_angle(cell, line.h, line.k, line.l)).powi(2)
+  )
+}
+
+pub fn parameters(cell: Cell) -> [F64; 6] {
+  [cell.a, cell.b, cell.c, cell.alpha, cell.beta, cell.gamma]
+}
+
+pub fn is_near(cell: Cell, other: Cell, tolerance: F64) -> Bool {
+  parameters(cell - other).all(difference => difference.abs() <= tolerance)
 }

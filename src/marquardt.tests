@@ -1,0 +1,54 @@
+import ./pattern { Line, Pattern }
+import ./samples { cell_of, copper, exact_line, exact_lines, is_near, model_misfit, noisy_lines }
+
+fn descended(system: System, guess: Cell, lines: [Line], max_steps: Size = 200) -> Fit {
+  start = system.tie(guess)
+  if not start.is_possible() { panic("the test's cell is impossible") }
+  pattern = Pattern { wavelength: copper, lines: copy lines }
+  descend(Fit.new(system, start, pattern) else panic("a test's line is out of reach"), max_steps)
+}
+
+fn has_converged(fit: Fit) -> Bool { is_settled(fit, linearize(fit).problem) }
+
+test "exact lines give back their cell, in every system" {
+  system = each(System.all)
+  truth = cell_of(system)
+  fit = descended(system, truth * each(0.97, 1.0, 1.001, 1.05), exact_lines(truth))
+  expect has_converged(fit) and is_near(fit.cell, truth, 1e-10) and fit.steps.size <= 10
+}
+
+test "no nearby cell fits noisy lines better, by the model's reckoning" (
+  seed: Int,
+  system: System,
+) {
+  lines = noisy_lines(cell_of(system), seed)
+  fit = descended(system, cell_of(system) * 1.02, lines)
+  expect has_converged(fit) and fit.misfit.is_near(model_misfit(fit.cell, lines), 1e-12)
+  for direction in system.directions() {
+    for nudge in [-1e-6, 1e-6] {
+      expect model_misfit(fit.cell + direction * nudge, lines) > fit.misfit
+    }
+  }
+}
+
+test "a start that's far too large overshoots, and recovers with more damping" {
+  system = each(System.all)
+  truth = cell_of(system)
+  start = Cell { ..truth, a: truth.a * 3.0, b: truth.b * 3.0, c: truth.c * 3.0 }
+  fit = descended(system, start, exact_lines(truth))
+  expect fit.steps[0].outcome == :reverted and fit.steps[1].damping > fit.steps[0].damping
+  expect has_converged(fit) and is_near(fit.cell, truth, 1e-10)
+}
+
+test "a start that puts a line at almost 180° isn't mistaken for a minimum" {
+  truth = cell_of(:cubic)
+  lines = [exact_line(truth, 1, 1, 1), exact_line(truth, 10, 0, 0)]
+  fit = descended(:cubic, Cell { ..truth, a: 5.0 * copper * (1.0 + 1e-15) }, lines)
+  expect has_converged(fit) and is_near(fit.cell, truth, 1e-10)
+}
+
+test "it stops at the limit on steps" {
+  truth = cell_of(:triclinic)
+  fit = descended(:triclinic, truth * 1.05, exact_lines(truth), max_steps: 2)
+  expect fit.steps.size == 2 and not has_converged(fit)
+}
