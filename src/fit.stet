@@ -42,6 +42,11 @@ pub fn Fit.new(system: System, start: Cell, take pattern: Pattern) -> Fit? {
   Fit { system, pattern, start, starting_misfit: misfit, cell: start, misfit }
 }
 
+// The degrees of freedom: how many more fitted lines there are than free parameters.
+pub fn Fit.spare_lines(self) -> Int {
+  @pattern.lines.count(line => line.is_fitted()) - @system.directions().size
+}
+
 // A cell on trial. It has no misfit if it's impossible, or gives a fitted line no angle.
 pub unique type Trial { fit: Fit, cell: Cell, misfit: F64? } must finish
   claim if @misfit is not none {

@@ -34,6 +34,11 @@ pub fn descend(take unrefined: Fit, max_steps: Size) -> Fit {
   fit
 }
 
+pub fn has_converged(fit: Fit) -> Bool {
+  problem = linearize(fit).problem
+  problem.is_determined() and is_settled(fit, problem)
+}
+
 // The linear problem that stands for a fit near its present cell.
 pub data Linearized { equations: List<Equation>, problem: Problem }
 
@@ -46,7 +51,7 @@ pub fn linearize(fit: Fit) -> Linearized {
 
 // Whether all that an undamped step could gain is lost in the misfit's own rounding. A small step
 // wouldn't show that the fit is done, since heavy damping makes any step small.
-pub fn is_settled(fit: Fit, problem: Problem) -> Bool {
+fn is_settled(fit: Fit, problem: Problem) -> Bool {
   total_weight = fit.pattern.lines.sum(line => line.weight)
   rounding = angle_rounding * total_weight.sqrt()
   problem.gain() <= rounding * (2.0 * fit.misfit.sqrt() + rounding)

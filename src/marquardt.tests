@@ -8,8 +8,6 @@ fn descended(system: System, guess: Cell, lines: [Line], max_steps: Size = 200) 
   descend(Fit.new(system, start, pattern) else panic("a test's line is out of reach"), max_steps)
 }
 
-fn has_converged(fit: Fit) -> Bool { is_settled(fit, linearize(fit).problem) }
-
 test "exact lines give back their cell, in every system" {
   system = each(System.all)
   truth = cell_of(system)
