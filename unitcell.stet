@@ -11,6 +11,7 @@ import ./src/cell as cells { has_symmetry }
 import ./src/fit as fits { Fit, is_descent, state_after }
 import ./src/input
 import ./src/marquardt
+import ./src/outliers as screening
 import ./src/pattern
 
 pub type Cell = cells.Cell
@@ -23,6 +24,8 @@ pub type Failure = input.Failure
 pub data Options {
   // The most trial steps that a fit may take, whether they're accepted or reverted.
   max_steps: Size = 500,
+  // If this is false, every line that has a weight is fitted, however badly it agrees.
+  reject_outliers: Bool = true,
 }
 
 pub data Refinement {
@@ -33,7 +36,11 @@ pub data Refinement {
   // Each line's measured 2θ less its calculated one, in degrees. It's none only for a line that
   // took no part in the fit, and can't diffract in the refined cell.
   residuals: List<F64?>,
-  // The sum of weight × residual² for the refined cell, and for the starting one.
+  // The positions of the lines that were rejected, in order. All else here is just what it would
+  // have been if they'd had a weight of 0, and no outliers had been looked for.
+  outliers: List<Size>,
+  // The sum of weight × residual² over the lines that were kept, for the refined cell and for the
+  // starting one.
   misfit: F64,
   starting_misfit: F64,
   // The trial steps that led from the starting cell to the refined one.
@@ -70,13 +77,20 @@ pub fn refine(
   unrefined = input.checked_fit(system, start, wavelength, lines)
   if not marquardt.linearize(unrefined).problem.is_determined() { fail :undetermined }
 
-  fit = marquardt.descend(unrefined, options.max_steps)
+  outliers: List<Size> = if options.reject_outliers {
+    screening.find(unrefined, options.max_steps)
+  } else {
+    []
+  }
+
+  fit = screening.fit_without(unrefined, outliers, options.max_steps)
   if not marquardt.has_converged(fit) { fail :not_converged }
 
   Refinement {
     cell: fit.cell,
     errors: standard_errors(fit),
     residuals: fit.pattern.residuals(fit.cell),
+    outliers,
     misfit: fit.misfit,
     starting_misfit: fit.starting_misfit,
     steps: fit.steps,

@@ -7,8 +7,10 @@ test "what's reported belongs to the refined cell" (seed: Int, system: System) {
   lines = noisy_lines(cell_of(system), seed)
   start = system.tie(cell_of(system) * 1.01)
   refined = refine(system, start, copper, lines)
-  expect refined.misfit.is_near(model_misfit(refined.cell, lines), 1e-12)
-  expect refined.starting_misfit.is_near(model_misfit(start, lines), 1e-9)
+  kept =
+    List.filled_by(lines.size, i => i).filter(i => not refined.outliers.has(i)).map(i => lines[i])
+  expect refined.misfit.is_near(model_misfit(refined.cell, kept), 1e-12)
+  expect refined.starting_misfit.is_near(model_misfit(start, kept), 1e-9)
   expect refined.residuals.size == lines.size
   for position, line in lines {
     expected = line.two_theta - model_angle(refined.cell, line.h, line.k, line.l)

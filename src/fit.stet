@@ -28,6 +28,7 @@ pub unique type Fit {
   pub readonly damping: F64 = first_damping,
   pub readonly steps: List<Step> = [],
 }
+  claim @start.is_possible() and has_symmetry(@start, @system)
   claim @cell.is_possible() and has_symmetry(@cell, @system)
   claim identical(@pattern.misfit(@cell), some(@misfit))
   claim every step in @steps { has_symmetry(step.cell, @system) }
@@ -40,6 +41,12 @@ pub fn Fit.new(system: System, start: Cell, take pattern: Pattern) -> Fit? {
 
   misfit = try pattern.misfit(start)
   Fit { system, pattern, start, starting_misfit: misfit, cell: start, misfit }
+}
+
+// Returns a new fit at the starting cell, in which the lines at these positions have no weight.
+pub fn Fit.restarted_without(self, left_out: [Size]) -> Fit {
+  Fit.new(@system, @start, @pattern.without(left_out))
+    else panic("the lines that remain were within reach before")
 }
 
 // The degrees of freedom: how many more fitted lines there are than free parameters.

@@ -15,6 +15,17 @@ pub fn Line.is_fitted(self) -> Bool { @weight > 0.0 }
 
 pub data Pattern { wavelength: F64, lines: List<Line> }
 
+// Returns the pattern with no weight on the lines at these positions.
+pub fn Pattern.without(self, left_out: [Size]) -> Pattern {
+  positions = Set.of(left_out)
+  var lines = copy @lines
+  for position, edit line in lines {
+    if positions.has(position) { line.weight = 0.0 }
+  }
+
+  Pattern { wavelength: @wavelength, lines }
+}
+
 // Returns each line's measured angle less its calculated one, or none where the cell gives it none.
 pub fn Pattern.residuals(self, cell: Cell) -> List<F64?> {
   claim result.size == @lines.size

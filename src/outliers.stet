@@ -1,0 +1,105 @@
+// Finds the lines that disagree with the rest by more than their scatter can explain.
+//
+// A bad line drags the cell toward itself and swells the scatter, so it's judged by a fit that
+// leaves it out. Several bad lines can still hide one another. So, as in Rosner's test, the worst
+// lines are set aside one by one, going on past those that look innocent.
+
+must only panic explicitly
+
+import ./fit { Fit }
+import ./least_squares { dot }
+import ./marquardt { descend, has_converged, linearize }
+import ./pattern { Pattern }
+import ./student
+
+// About this share of patterns whose errors are all normal will lose a line by chance.
+const false_alarm_chance = 0.01
+
+// A residual of fewer degrees than this is finer than any measurement. Without a floor, the lines
+// of a calculated pattern would be rejected for their rounding.
+const least_outlier = 1e-6
+
+// A line with more leverage than this fixes a parameter by itself, so no other can check it.
+const full_leverage = 1.0 - 1e-9
+
+// Returns the outliers' positions, in order.
+pub fn find(unrefined: Fit, max_steps: Size) -> List<Size> {
+  var suspects = List<Size>(), outliers = List<Size>()
+  var survey = survey_of(fit_without(unrefined, [], max_steps))
+
+  // Setting aside more than this would leave only lines that happen to agree closely.
+  for _ in 0..unrefined.spare_lines() / 3 {
+    suspect = survey.worst else break
+    suspects.push(suspect)
+    rest = fit_without(unrefined, suspects, max_steps)
+    next = survey_of(rest)
+
+    // If only two lines fix a parameter and they disagree, there's no telling which is wrong.
+    if next.unchecked > survey.unchecked { break }
+
+    // A good line may have been set aside while a bad one dragged the cell, so all are judged anew.
+    if not those_that_disagree([suspect], unrefined.pattern, rest).is_empty() {
+      outliers = those_that_disagree(suspects, unrefined.pattern, rest)
+    }
+
+    survey = next
+  }
+
+  outliers.sorted()
+}
+
+// Refines afresh from the starting cell, as if the lines at these positions had no weight.
+pub fn fit_without(unrefined: Fit, left_out: [Size], max_steps: Size) -> Fit {
+  descend(unrefined.restarted_without(left_out), max_steps)
+}
+
+// The line whose removal would lower the misfit most, and how many lines can't be checked.
+type Survey { worst: Size? = none, unchecked: Int = 0 }
+
+fn survey_of(fit: Fit) -> Survey {
+  // A bad line can send the cell off to infinity, and then the starting cell is the better guide.
+  linearized = if has_converged(fit) {
+    linearize(fit)
+  } else {
+    linearize(fit.restarted_without([]))
+  }
+
+  step = linearized.problem.solve(0.0)
+
+  var survey = Survey {}, largest_drop = 0.0
+  for equation in linearized.equations {
+    leverage = linearized.problem.variance(equation.slopes)
+    if leverage > full_leverage {
+      survey.unchecked += 1
+      continue
+    }
+
+    drop = (equation.residual - dot(equation.slopes, step)).powi(2) / (1.0 - leverage)
+    if drop > largest_drop {
+      survey.worst = equation.line
+      largest_drop = drop
+    }
+  }
+
+  survey
+}
+
+// Returns the suspects that lie too far from where the fit of the other lines predicts them.
+fn those_that_disagree(suspects: [Size], pattern: Pattern, rest: Fit) -> List<Size> {
+  spare_lines = rest.spare_lines()
+  if spare_lines < 1 or not has_converged(rest) { return [] }
+
+  problem = linearize(rest).problem
+  scatter = rest.misfit / F64(spare_lines)
+
+  // The worst of many lines is bound to look unlikely, so they share the chance between them.
+  chance = false_alarm_chance / F64(pattern.lines.count(line => line.is_fitted()))
+  suspects.filter(suspect => {
+    line = pattern.lines.get(suspect) else panic("a suspect is one of the pattern's lines")
+    alone = Pattern { wavelength: pattern.wavelength, lines: [line] }
+    residual = alone.residuals(rest.cell)[0] else return true
+    [equation] = alone.equations(rest.cell, rest.system) else panic("a suspect has a weight")
+    t = equation.residual / (scatter * (1.0 + problem.variance(equation.slopes))).sqrt()
+    residual.abs() > least_outlier and student.tail(t, spare_lines) < chance
+  })
+}
