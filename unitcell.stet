@@ -74,6 +74,20 @@ pub fn refine(
     )
   }
 
+  // The misfit and the residuals are the refined cell's, and only the outliers were left out.
+  spec given = pattern.Pattern { wavelength, lines: copy lines }
+  claim if succeeds {
+    identical(some(result.misfit), given.without(result.outliers).misfit(result.cell))
+  }
+
+  claim if succeeds { identical(result.residuals, given.residuals(result.cell)) }
+  claim if succeeds and not options.reject_outliers { result.outliers.is_empty() }
+
+  // The cell that comes back never fits the kept lines worse than the one that went in.
+  claim if succeeds {
+    given.without(result.outliers).misfit(start) is some(before) and not (result.misfit > before)
+  }
+
   unrefined = input.checked_fit(system, start, wavelength, lines)
   if not marquardt.linearize(unrefined).problem.is_determined() { fail :undetermined }
 
@@ -89,7 +103,7 @@ pub fn refine(
   Refinement {
     cell: fit.cell,
     errors: standard_errors(fit),
-    residuals: fit.pattern.residuals(fit.cell),
+    residuals: unrefined.pattern.residuals(fit.cell),
     outliers,
     misfit: fit.misfit,
     starting_misfit: fit.starting_misfit,

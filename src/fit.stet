@@ -32,6 +32,8 @@ pub unique type Fit {
   claim @cell.is_possible() and has_symmetry(@cell, @system)
   claim identical(@pattern.misfit(@cell), some(@misfit))
   claim every step in @steps { has_symmetry(step.cell, @system) }
+  claim identical(@pattern.misfit(@start), some(@starting_misfit))
+  claim not (@misfit > @starting_misfit)
   claim is_descent(@start, @starting_misfit, @steps)
   claim identical((@cell, @misfit), state_after(@start, @starting_misfit, @steps, @steps.size))
 

@@ -44,6 +44,9 @@ pub fn checked_fit(system: System, start: Cell, wavelength: F64, lines: [Line]) 
     fails Failure {
   claim if lines.any(line => line.h == 0 and line.k == 0 and line.l == 0) { fails }
   claim if succeeds { result.system == system and identical(result.start, start) }
+  claim if succeeds {
+    identical(result.pattern, Pattern { wavelength, lines: copy lines })
+  }
 
   for position, line in lines {
     if line.h == 0 and line.k == 0 and line.l == 0 { fail :zero_indices(position) }

@@ -17,6 +17,14 @@ pub data Pattern { wavelength: F64, lines: List<Line> }
 
 // Returns the pattern with no weight on the lines at these positions.
 pub fn Pattern.without(self, left_out: [Size]) -> Pattern {
+  claim identical(result.wavelength, @wavelength) and result.lines.size == @lines.size
+  claim every position, line in @lines {
+    identical(
+      result.lines[position],
+      if left_out.has(position) { Line { ..line, weight: 0.0 } } else { line },
+    )
+  }
+
   positions = Set.of(left_out)
   var lines = copy @lines
   for position, edit line in lines {
