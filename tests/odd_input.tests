@@ -1,0 +1,70 @@
+// Whatever is handed in, the answer is a failure or a sound refinement, and never a panic.
+
+import random
+import ../src/samples { cell_of, copper, noisy_lines, parameters }
+import ../unitcell { Cell, Line, Options, Refinement, System, refine }
+
+fn expect_sound(refined: Refinement, lines: [Line]) {
+  expect refined.cell.is_possible()
+    and 0.0 <= refined.misfit <= refined.starting_misfit < F64.infinity()
+  if refined.errors is some(errors) {
+    expect parameters(errors).all(error => error >= 0.0 and error.is_finite())
+  }
+
+  expect refined.outliers.is_sorted() and Set.of(refined.outliers).size == refined.outliers.size
+  for position, line in lines {
+    is_outlier = refined.outliers.has(position)
+    expect line.weight > 0.0 or not is_outlier
+    expect refined.residuals[position] is not none or is_outlier or line.weight == 0.0
+  }
+}
+
+test "any numbers at all" (system: System, cell: Cell, wavelength: F64, lines: List<Line>) {
+  refined = refine(system, system.tie(cell), wavelength, lines) catch failure {
+    if failure is :zero_indices(at) { expect lines[at] is Line { h: 0, k: 0, l: 0, .. } }
+    if failure is :bad_angle(at) { expect not 0.0 < lines[at].two_theta < 180.0 }
+    return
+  }
+
+  expect_sound(refined, lines)
+}
+
+// Generated numbers seldom get past the checks on input, so these are made to.
+test "lines that have nothing to do with the cell" (
+  seed: Int,
+  system: System,
+  reject_outliers: Bool,
+) {
+  var rng = random.new(seed), lines = List<Line>()
+  spread = [0.0, 2.0, 100.0][rng.below(3)]
+  for _ in 0..rng.between(1, 16) {
+    (h, k, l) = (rng.between(1, 2), rng.between(-2, 2), rng.between(-2, 2))
+    weight = F64(10).pow(spread * (2.0 * rng.float() - 1.0))
+    lines.push(Line { h, k, l, two_theta: 1e-9 + 179.999 * rng.float(), weight })
+  }
+
+  refined = refine(system, cell_of(system), copper, lines, Options {
+    reject_outliers,
+  }) catch failure {
+    expect failure is :undetermined | :not_converged
+    return
+  }
+
+  expect_sound(refined, lines)
+}
+
+test "a rough start and misindexed lines still lead to the true cell" (seed: Int, system: System) {
+  truth = cell_of(system)
+  var rng = random.new(seed), lines = noisy_lines(truth, seed)
+  bad = rng.sample(List.filled_by(lines.size, position => position), rng.between(0, 4))
+  for position in bad { lines[position].two_theta += 1.0 + 20.0 * rng.float() }
+
+  var off_by = [0.0; 6]
+  for edit fraction in off_by { fraction = 0.1 * rng.float() - 0.05 }
+  refined = refine(system, truth + truth * system.spread(off_by), copper, lines)
+  expect_sound(refined, lines)
+  expect bad.all(position => refined.outliers.has(position))
+  for i, parameter in parameters(truth) {
+    expect parameters(refined.cell)[i].is_near(parameter, parameter * 0.002)
+  }
+}
