@@ -7,8 +7,8 @@ import ./fit { Fit }
 import ./least_squares { Problem }
 import ./pattern { Equation }
 
-// A generous estimate of the rounding error in a calculated angle, in degrees.
-const angle_rounding = 1e-11
+// Rounding moves a calculated angle by less than this relative change in each parameter would.
+const relative_rounding = 1e-14
 
 // A step with more damping than this is too small to change the cell.
 const most_damping = 1e30
@@ -21,8 +21,9 @@ pub fn descend(take unrefined: Fit, max_steps: Size) -> Fit {
 
   var fit = take unrefined
   for _ in 0..max_steps {
-    problem = linearize(fit).problem
-    if not problem.is_determined() or is_settled(fit, problem) or fit.damping > most_damping {
+    linearized = linearize(fit)
+    problem = linearized.problem
+    if not problem.is_determined() or linearized.is_settled() or fit.damping > most_damping {
       break
     }
 
@@ -35,8 +36,8 @@ pub fn descend(take unrefined: Fit, max_steps: Size) -> Fit {
 }
 
 pub fn has_converged(fit: Fit) -> Bool {
-  problem = linearize(fit).problem
-  problem.is_determined() and is_settled(fit, problem)
+  linearized = linearize(fit)
+  linearized.problem.is_determined() and linearized.is_settled()
 }
 
 // The linear problem that stands for a fit near its present cell.
@@ -51,8 +52,12 @@ pub fn linearize(fit: Fit) -> Linearized {
 
 // Whether all that an undamped step could gain is lost in the misfit's own rounding. A small step
 // wouldn't show that the fit is done, since heavy damping makes any step small.
-fn is_settled(fit: Fit, problem: Problem) -> Bool {
-  total_weight = fit.pattern.lines.sum(line => line.weight)
-  rounding = angle_rounding * total_weight.sqrt()
-  problem.gain() <= rounding * (2.0 * fit.misfit.sqrt() + rounding)
+fn Linearized.is_settled(self) -> Bool {
+  misfit_rounding = @equations.sum(equation => {
+    rounding =
+      relative_rounding * (equation.slopes.sum(slope => slope.abs()) + equation.residual.abs())
+    rounding * (2.0 * equation.residual.abs() + rounding)
+  })
+
+  @problem.gain() <= misfit_rounding
 }

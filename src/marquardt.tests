@@ -50,3 +50,12 @@ test "it stops at the limit on steps" {
   fit = descended(:triclinic, truth * 1.05, exact_lines(truth), max_steps: 2)
   expect fit.steps.size == 2 and not has_converged(fit)
 }
+
+test "one very heavy line doesn't end the fit early for the parameters that it leaves open" {
+  truth = cell_of(:tetragonal)
+  pinned = Line { ..exact_line(truth, 2, 0, 0), weight: 1e16 }
+  lines = noisy_lines(truth, 1) + [pinned]
+  best = descended(:tetragonal, Cell { ..truth, c: 6.2 }, lines).cell
+  again = descended(:tetragonal, Cell { ..best, c: best.c + 1e-4 }, lines)
+  expect has_converged(again) and is_near(again.cell, best, 1e-6)
+}
