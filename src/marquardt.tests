@@ -59,3 +59,10 @@ test "one very heavy line doesn't end the fit early for the parameters that it l
   again = descended(:tetragonal, Cell { ..best, c: best.c + 1e-4 }, lines)
   expect has_converged(again) and is_near(again.cell, best, 1e-6)
 }
+
+test "a sharp rhombohedral cell converges, though its volume is a small difference of cosines" {
+  angle = 2.0 + 0.25 * F64(each(0..40))
+  truth = System.rhombohedral.tie(Cell { ..cell_of(:rhombohedral), a: 500.0 / angle, alpha: angle })
+  fit = descended(:rhombohedral, truth * 0.998, exact_lines(truth))
+  expect has_converged(fit) and is_near(fit.cell, truth, 1e-7)
+}

@@ -94,27 +94,26 @@ type Metric<T: Elementary> { hh: T, kk: T, ll: T, kl: T, lh: T, hk: T }
 
 fn metric_of<T: Elementary>(parameters: [T; 6], wavelength: F64) -> Metric<T> {
   [a, b, c, alpha, beta, gamma] = parameters
-  (sin_alpha, cos_alpha) = (alpha * (pi / 180.0)).sin_cos()
-  (sin_beta, cos_beta) = (beta * (pi / 180.0)).sin_cos()
-  (sin_gamma, cos_gamma) = (gamma * (pi / 180.0)).sin_cos()
+  (sin_alpha, sin_beta, sin_gamma) = (sine_of(alpha), sine_of(beta), sine_of(gamma))
 
-  // This is (V / abc)², where V is the cell's volume.
-  fullness = 1.0
-    - cos_alpha * cos_alpha
-    - cos_beta * cos_beta
-    - cos_gamma * cos_gamma
-    + 2.0 * cos_alpha * cos_beta * cos_gamma
+  // These are the half-angle forms. The usual ones, in cosines, lose most of their digits in a
+  // sharp cell, such as a polytype's on rhombohedral axes.
+  half = (alpha + beta + gamma) * 0.5
+  (p, q, r, s) = (sine_of(half - alpha), sine_of(half - beta), sine_of(half - gamma), sine_of(half))
+  fullness = 4.0 * p * q * r * s  // This is (V / abc)², where V is the cell's volume.
 
   (x, y, z) = (0.5 * wavelength / a, 0.5 * wavelength / b, 0.5 * wavelength / c)
   Metric {
     hh: x * x * sin_alpha * sin_alpha / fullness,
     kk: y * y * sin_beta * sin_beta / fullness,
     ll: z * z * sin_gamma * sin_gamma / fullness,
-    kl: 2.0 * y * z * (cos_beta * cos_gamma - cos_alpha) / fullness,
-    lh: 2.0 * z * x * (cos_gamma * cos_alpha - cos_beta) / fullness,
-    hk: 2.0 * x * y * (cos_alpha * cos_beta - cos_gamma) / fullness,
+    kl: 2.0 * y * z * (q * r - p * s) / fullness,
+    lh: 2.0 * z * x * (r * p - q * s) / fullness,
+    hk: 2.0 * x * y * (p * q - r * s) / fullness,
   }
 }
+
+fn sine_of<T: Elementary>(degrees: T) -> T { (degrees * (pi / 180.0)).sin() }
 
 // Returns a line's angle in degrees, or none if its planes are too close together to diffract.
 // Exactly 0° and 180° are left out too, since the angle has no derivative there.
