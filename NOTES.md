@@ -1,8 +1,9 @@
 # Notes
 
 ## Open questions about the spec
-- An angle says nothing about a length without a wavelength, and the spec names none. The caller passes one for the whole pattern, and a line's angle is taken to be 2θ, in degrees.
-- The spec doesn't say what an outlier is. Here it's a line that disagrees with the rest by more than their scatter can explain.
+- An angle says nothing about a length without a wavelength, and the spec names none. The caller passes one for the whole pattern, and a line's angle is taken to be 2θ, in degrees. No zero offset is refined.
+- The spec doesn't say what an outlier is. Here it's a line that disagrees with the rest by more than their scatter can explain, at a level of 1% for the whole pattern.
+- Misfits over different sets of lines can't be compared. So the reported steps are those of one fit, from the starting cell, to the lines that were kept. The fits that looked for outliers obey the same rules, and aren't reported.
 
 ## Rules that must always hold
 1. Every trial step is accepted or reverted before the next begins, and a reverted step leaves my cell exactly as it was.
@@ -11,3 +12,14 @@
 4. A line whose three indices are all zero is refused.
 5. The cell that I get is the best fit to the lines that were kept, and the misfit, errors and residuals are that cell's. If there's no such cell, I'm told so.
 6. No line is left out without my being told.
+
+## Other rules
+- One bad line fails the whole call, even if its weight is 0. But a line of weight 0 may be out of reach.
+- A line's 2θ is strictly between 0° and 180°. Its weight is 0, or from 1e-100 to 1e100, so that the misfit can neither overflow nor vanish.
+- A trial cell is reverted if its misfit is only equal, if it encloses no volume, or if a fitted line can't diffract in it.
+- The damping starts at 0.001. It's multiplied by 10 after a reverted step, and divided by 10 after an accepted one.
+- A fit has converged when no step could gain more than the misfit's rounding. A start that's already there gives no steps.
+- `max_steps` counts accepted and reverted steps, and applies to each fit by itself, including those that look for outliers.
+- A parameter that the lines fix 1e10 times more weakly than another counts as undetermined.
+- A line within 0.000001° of where the others predict it is never an outlier.
+- The only line that fixes a parameter is never an outlier. If only two fix it and they disagree, both are kept, and the search for outliers ends there.
