@@ -21,6 +21,10 @@ pub fn descend(take unrefined: Fit, max_steps: Size) -> Fit {
 
   var fit = take unrefined
   for _ in 0..max_steps {
+    // The prover can find these itself, but only by a long search.
+    invariant fit.system == old unrefined.system and identical(fit.start, old unrefined.start)
+    invariant identical(fit.pattern, old unrefined.pattern)
+
     linearized = linearize(fit)
     problem = linearized.problem
     if not problem.is_determined() or linearized.is_settled() or fit.damping > most_damping {
