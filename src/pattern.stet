@@ -38,15 +38,16 @@ pub fn Pattern.without(self, left_out: [Size]) -> Pattern {
 pub fn Pattern.residuals(self, cell: Cell) -> List<F64?> {
   claim result.size == @lines.size
 
-  metric = metric_of(parameters_of(cell), @wavelength)
+  metric = @metric(cell)
   @lines.map(line => metric.two_theta(line).map(angle => line.two_theta - angle))
 }
 
 // Returns the sum of weight × residual², or none if the cell gives a fitted line no angle.
-pub fn Pattern.misfit(self, cell: Cell) -> F64? {
-  metric = metric_of(parameters_of(cell), @wavelength)
+pub fn Pattern.misfit(self, cell: Cell) -> F64? { misfit_of(@metric(cell), @lines) }
+
+pub fn misfit_of(metric: Metric<F64>, lines: [Line]) -> F64? {
   var total = 0.0
-  for line in @lines {
+  for line in lines {
     if not line.is_fitted() { continue }
     residual = line.two_theta - (try metric.two_theta(line))
     total += line.weight * residual * residual
@@ -90,7 +91,11 @@ fn parameters_of(cell: Cell) -> [F64; 6] {
 }
 
 // The coefficients of sin²θ as a quadratic form in h, k and l: the reciprocal metric, times λ²/4.
-type Metric<T: Elementary> { hh: T, kk: T, ll: T, kl: T, lh: T, hk: T }
+pub data Metric<T: Elementary> { hh: T, kk: T, ll: T, kl: T, lh: T, hk: T }
+
+pub fn Pattern.metric(self, cell: Cell) -> Metric<F64> {
+  metric_of(parameters_of(cell), @wavelength)
+}
 
 fn metric_of<T: Elementary>(parameters: [T; 6], wavelength: F64) -> Metric<T> {
   [a, b, c, alpha, beta, gamma] = parameters
@@ -117,7 +122,7 @@ fn sine_of<T: Elementary>(degrees: T) -> T { (degrees * (pi / 180.0)).sin() }
 
 // Returns a line's angle in degrees, or none if its planes are too close together to diffract.
 // Exactly 0° and 180° are left out too, since the angle has no derivative there.
-fn Metric.two_theta(self, line: Line) -> T? {
+pub fn Metric.two_theta(self, line: Line) -> T? {
   (h, k, l) = (F64(line.h), F64(line.k), F64(line.l))
   sine = (
     @hh * (h * h) + @kk * (k * k) + @ll * (l * l) + @kl * (k * l) + @lh * (l * h) + @hk * (h * k)

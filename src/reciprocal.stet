@@ -1,0 +1,129 @@
+// Finds the best cell by way of its reciprocal metric, for a fit whose own steps can't.
+//
+// Each line's sin²θ is linear in the metric, and its squared residual is strictly convex in sin²θ.
+// So the misfit has just one minimum among all metrics, and Newton's method finds it from anywhere.
+// If that metric is no cell's, then no cell fits best.
+
+must only panic explicitly
+
+import ./cell { Cell, System }
+import ./least_squares { Problem, Row, dot }
+import ./pattern { Line, Metric, Pattern, misfit_of }
+
+// Newton's method usually needs fewer than 10 steps, but only trebles a sin²θ that's far too small.
+const most_steps = 200
+
+// Halving a step this often leaves nothing of it.
+const most_halvings = 60
+
+// At the minimum, Newton's step moves no line by this much of its way to 0° or 180°.
+const negligible_shift = 1e-3
+
+// The answer is `:unknown` if the search jams against a very faint line's limit of 0° or 180°.
+pub type BestCell = found(Cell) | no_such_cell | unknown
+
+// `start` has to have the system's ties, and a misfit.
+pub fn best_cell(pattern: Pattern, system: System, start: Cell) -> BestCell {
+  var metric = pattern.metric(start)
+  for _ in 0..most_steps { metric = improved(metric, pattern.lines, system) else break }
+  if cell_with(metric, pattern.wavelength) is some(cell) { return :found(system.tie(cell)) }
+
+  if is_minimum(metric, pattern.lines, system) { :no_such_cell } else { :unknown }
+}
+
+fn is_minimum(metric: Metric<F64>, lines: [Line], system: System) -> Bool {
+  next = moved(metric, newton_step(metric, lines, system))
+  lines.all(line => {
+    if not line.is_fitted() { return true }
+    metric.two_theta(line) is some(angle)
+      and next.two_theta(line) is some(shifted)
+      and (shifted - angle).abs() <= negligible_shift * min(angle, 180.0 - angle)
+  })
+}
+
+// Takes as much of Newton's step as lowers the misfit, or returns none if none of it does.
+fn improved(metric: Metric<F64>, lines: [Line], system: System) -> Metric<F64>? {
+  misfit = try misfit_of(metric, lines)
+  var step = newton_step(metric, lines, system)
+  for _ in 0..most_halvings {
+    next = moved(metric, step)
+    if misfit_of(next, lines) is some(tried) and tried < misfit { return next }
+    for edit amount in step { amount *= 0.5 }
+  }
+
+  none
+}
+
+fn newton_step(metric: Metric<F64>, lines: [Line], system: System) -> Row {
+  directions = directions_of(system)
+  var problem = Problem.new(directions.size)
+  for line in lines {
+    if not line.is_fitted() { continue }
+    degrees = metric.two_theta(line) else panic("a metric with a misfit gives each line an angle")
+    (angle, residual) = (degrees.to_radians(), (line.two_theta - degrees).to_radians())
+
+    // With respect to sin²θ, the squared residual's second derivative is 2 × slope² × curvature.
+    (slope, curvature) = (2.0 / angle.sin(), 1.0 + residual / angle.tan())
+    scale = (line.weight * curvature).sqrt()
+    var coefficients = [0.0; 6]
+    for i, direction in directions {
+      coefficients[i] = scale * slope * dot(direction, terms_of(line))
+    }
+
+    problem.add(coefficients, scale * residual / curvature)
+  }
+
+  amounts = problem.solve(0.0)
+  var step = [0.0; 6]
+  for i, direction in directions {
+    for j in 0..6 { step[j] += amounts[i] * direction[j] }
+  }
+
+  step
+}
+
+// What each of the metric's coefficients is multiplied by, in a line's sin²θ.
+fn terms_of(line: Line) -> Row {
+  (h, k, l) = (F64(line.h), F64(line.k), F64(line.l))
+  [h * h, k * k, l * l, k * l, l * h, h * k]
+}
+
+// The metric's coefficients are tied as the cell's parameters are, but γ = 120° ties hk to hh too.
+fn directions_of(system: System) -> List<Row> {
+  claim result.size <= 6
+
+  system.directions().map(along => {
+    hk = if system == :hexagonal { along.a } else { along.gamma }
+    [along.a, along.b, along.c, along.alpha, along.beta, hk]
+  })
+}
+
+fn moved(metric: Metric<F64>, step: Row) -> Metric<F64> {
+  Metric {
+    hh: metric.hh + step[0],
+    kk: metric.kk + step[1],
+    ll: metric.ll + step[2],
+    kl: metric.kl + step[3],
+    lh: metric.lh + step[4],
+    hk: metric.hk + step[5],
+  }
+}
+
+// Inverts the metric's matrix. Only one that's positive definite is a cell's.
+fn cell_with(metric: Metric<F64>, wavelength: F64) -> Cell? {
+  Metric { hh, kk, ll, .. } = metric
+  (kl, lh, hk) = (0.5 * metric.kl, 0.5 * metric.lh, 0.5 * metric.hk)
+  (aa, bb, cc) = (kk * ll - kl * kl, ll * hh - lh * lh, hh * kk - hk * hk)
+  (bc, ca, ab) = (lh * hk - hh * kl, hk * kl - kk * lh, kl * lh - ll * hk)
+  determinant = hh * aa + hk * ab + lh * ca
+  if not (hh > 0.0 and cc > 0.0 and determinant > 0.0) { return none }
+
+  Cell {
+    a: 0.5 * wavelength * (aa / determinant).sqrt(),
+    b: 0.5 * wavelength * (bb / determinant).sqrt(),
+    c: 0.5 * wavelength * (cc / determinant).sqrt(),
+    alpha: (hh * determinant).sqrt().atan2(bc).to_degrees(),
+    beta: (kk * determinant).sqrt().atan2(ca).to_degrees(),
+    gamma: (ll * determinant).sqrt().atan2(ab).to_degrees(),
+  }
+}
