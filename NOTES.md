@@ -17,7 +17,8 @@
 - One bad line fails the whole call, even if its weight is 0. But a line of weight 0 may be out of reach.
 - A line's 2θ is strictly between 0° and 180°. Its weight is 0, or from 1e-100 to 1e100, so that the misfit can neither overflow nor vanish.
 - A trial cell is reverted if its misfit is only equal, if it encloses no volume, or if a fitted line can't diffract in it.
-- The damping starts at 0.001. It's multiplied by 10 after a reverted step, and divided by 10 after an accepted one.
+- The damping starts at 0.001. It's multiplied by 10 after a reverted step, and divided by 10 after an accepted one, down to 1e-24.
+- A fit that's stuck, or hasn't converged in 50 steps, tries one leap to the best cell, which it finds through the reciprocal metric. That's reported as a trial step with a damping of 1e-24, and the damping goes on from there. If the metric shows that no cell fits best, the fit ends.
 - A fit has converged when no step could gain more than the misfit's rounding. A start that's already there gives no steps.
 - `max_steps` counts accepted and reverted steps, and applies to each fit by itself, including those that look for outliers.
 - A parameter that the lines fix 1e10 times more weakly than another counts as undetermined.

@@ -66,9 +66,22 @@ pub unique type Trial { fit: Fit, cell: Cell, misfit: F64? } must finish
 
 // Tries the cell whose parameters are each larger by their own fraction in `change`.
 pub fn Fit.begin_trial(take self, change: Cell) -> Trial {
-  cell = @system.tie(@cell + @cell * change)
-  misfit = if cell.is_possible() { @pattern.misfit(cell) } else { none }
-  Trial { fit: self, cell, misfit }
+  proposed = @cell + @cell * change
+  trial_of(self, proposed)
+}
+
+// Tries a cell that was found some other way. It should be all but the best, so the steps from
+// there need no damping.
+pub fn Fit.begin_leap(take self, proposed: Cell) -> Trial {
+  var fit = take self
+  fit.damping = least_damping
+  trial_of(fit, proposed)
+}
+
+fn trial_of(take fit: Fit, proposed: Cell) -> Trial {
+  cell = fit.system.tie(proposed)
+  misfit = if cell.is_possible() { fit.pattern.misfit(cell) } else { none }
+  Trial { fit, cell, misfit }
 }
 
 pub fn Trial.is_better(self) -> Bool { @misfit is some(misfit) and misfit < @fit.misfit }

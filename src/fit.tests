@@ -31,3 +31,13 @@ test "a step that's worse, no better or impossible is reverted, and raises the d
 
   expect fit.cell == fit.start and fit.misfit == fit.starting_misfit and fit.damping == 1e-2
 }
+
+test "a leap is a trial like any other, and leaves the next step all but undamped" {
+  truth = cell_of(:hexagonal)
+  (proposed, outcome) =
+    each((Cell { ..truth, b: 1.0 }, Outcome.accepted), (truth * 1.5, Outcome.reverted))
+  trial = swollen_fit(:hexagonal).begin_leap(proposed)
+  fit = if trial.is_better() { trial.accept() } else { trial.revert() }
+  expect fit.steps.map(step => step.outcome) == [outcome] and 0.0 < fit.damping < 1e-20
+  expect fit.cell == if outcome == :accepted { truth } else { fit.start }
+}

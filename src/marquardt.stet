@@ -6,6 +6,7 @@ import ./cell { Cell, System }
 import ./fit { Fit }
 import ./least_squares { Problem }
 import ./pattern { Equation }
+import ./reciprocal
 
 // Rounding moves a calculated angle by less than this relative change in each parameter would.
 const relative_rounding = 1e-14
@@ -13,26 +14,48 @@ const relative_rounding = 1e-14
 // A step with more damping than this is too small to change the cell.
 const most_damping = 1e30
 
+// A fit that hasn't converged in this many steps is crawling along a curved valley, and may need
+// thousands more.
+const steps_before_leap = 50
+
 // Takes trial steps until the fit has converged, can go no further, or has taken `max_steps`.
 pub fn descend(take unrefined: Fit, max_steps: Size) -> Fit {
   claim terminates
   claim result.system == old unrefined.system and identical(result.start, old unrefined.start)
   claim identical(result.pattern, old unrefined.pattern)
 
-  var fit = take unrefined
-  for _ in 0..max_steps {
+  var fit = take unrefined, has_leapt = false
+  for taken in 0..max_steps {
     // The prover can find these itself, but only by a long search.
     invariant fit.system == old unrefined.system and identical(fit.start, old unrefined.start)
     invariant identical(fit.pattern, old unrefined.pattern)
 
     linearized = linearize(fit)
     problem = linearized.problem
-    if not problem.is_determined() or linearized.is_settled() or fit.damping > most_damping {
-      break
+    is_determined = problem.is_determined()
+    if is_determined and linearized.is_settled() { break }
+
+    // The steps can follow a length off to infinity, or be lost in rounding, though there's a best
+    // cell. So before it gives up, a fit tries one leap straight to that cell.
+    is_stuck = not is_determined or fit.damping > most_damping
+    var target: Cell? = none
+    if not has_leapt and (is_stuck or taken >= steps_before_leap) {
+      has_leapt = true
+      match reciprocal.best_cell(fit.pattern, fit.system, fit.start) {
+        :found(cell) => target = cell
+        :no_such_cell => break
+        :unknown => {}
+      }
     }
 
-    change = fit.system.spread(problem.solve(fit.damping))
-    trial = fit.begin_trial(change)
+    trial = if target is some(cell) {
+      fit.begin_leap(cell)
+    } else {
+      if is_stuck { break }
+      change = fit.system.spread(problem.solve(fit.damping))
+      fit.begin_trial(change)
+    }
+
     fit = if trial.is_better() { trial.accept() } else { trial.revert() }
   }
 

@@ -66,3 +66,15 @@ test "a sharp rhombohedral cell converges, though its volume is a small differen
   fit = descended(:rhombohedral, truth * 0.998, exact_lines(truth))
   expect has_converged(fit) and is_near(fit.cell, truth, 1e-7)
 }
+
+test "a fit that has no best cell gives up, and doesn't crawl on to the limit" {
+  // The three lines would need a cell with a negative volume squared.
+  lines = [
+    Line { h: -1, k: -1, l: 4, two_theta: 41.74 },
+    Line { h: -4, k: -3, l: 4, two_theta: 65.21 },
+    Line { h: 4, k: -4, l: 3, two_theta: 65.14 },
+  ]
+
+  fit = descended(:rhombohedral, Cell { ..cell_of(:rhombohedral), a: 19.7, alpha: 37.0 }, lines)
+  expect not has_converged(fit) and fit.steps.size == 50
+}
