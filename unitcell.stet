@@ -22,7 +22,8 @@ pub type Outcome = fits.Outcome
 pub type Failure = input.Failure
 
 pub data Options {
-  // The most trial steps that a fit may take, whether they're accepted or reverted.
+  // The most trial steps that a fit may take, whether they're accepted or reverted. If any fit
+  // needs more, including one that looks for outliers, the call fails.
   max_steps: Size = 500,
   // If this is false, every line that has a weight is fitted, however badly it agrees.
   reject_outliers: Bool = true,

@@ -7,6 +7,7 @@
 must only panic explicitly
 
 import ./fit { Fit }
+import ./input { Failure }
 import ./least_squares { dot }
 import ./marquardt { descend, has_converged, linearize }
 import ./pattern { Pattern }
@@ -23,7 +24,7 @@ const least_outlier = 1e-6
 const full_leverage = 1.0 - 1e-9
 
 // Returns the outliers' positions, in order.
-pub fn find(unrefined: Fit, max_steps: Size) -> List<Size> {
+pub fn find(unrefined: Fit, max_steps: Size) -> List<Size> fails Failure {
   var suspects = List<Size>(), outliers = List<Size>()
   var survey = survey_of(fit_without(unrefined, [], max_steps))
 
@@ -49,8 +50,12 @@ pub fn find(unrefined: Fit, max_steps: Size) -> List<Size> {
 }
 
 // Refines afresh from the starting cell, as if the lines at these positions had no weight.
-pub fn fit_without(unrefined: Fit, left_out: [Size], max_steps: Size) -> Fit {
-  descend(unrefined.restarted_without(left_out), max_steps)
+pub fn fit_without(unrefined: Fit, left_out: [Size], max_steps: Size) -> Fit fails Failure {
+  fit = descend(unrefined.restarted_without(left_out), max_steps)
+
+  // A fit that was cut short would pass for one with no best cell, and other lines would be lost.
+  if fit.steps.size >= max_steps and not has_converged(fit) { fail :not_converged }
+  fit
 }
 
 // The line whose removal would lower the misfit most, and how many lines can't be checked.

@@ -1,3 +1,4 @@
+import random
 import ../src/samples { cell_of, copper, exact_line, exact_lines, is_near, noisy_lines }
 import ../unitcell { Line, Options, System, refine }
 
@@ -92,4 +93,36 @@ test "about one good pattern in a hundred loses a line" {
   }
 
   expect 3 <= alarms <= 22
+}
+
+test "a search that runs out of steps fails, and doesn't keep the bad line" {
+  truth = cell_of(:triclinic)
+  var lines = noisy_lines(truth, 0).last_items(14).list()
+  lines[5].two_theta += 0.4
+  expect refine(:triclinic, truth, copper, lines).outliers == [5]
+
+  // Two steps are just enough to fit all the lines, but not to fit them without the bad one.
+  hurried = Options { max_steps: 2 }
+  expect refine(:triclinic, truth, copper, lines, Options { ..keep_all, max_steps: 2 }) succeeds
+  expect refine(:triclinic, truth, copper, lines, hurried) fails :not_converged
+}
+
+test "a limit on steps can fail a call, but never changes what it returns" (
+  seed: Int,
+  system: System,
+) {
+  truth = cell_of(system)
+  var rng = random.new(seed)
+  for _ in 0..5 {
+    var lines = rng.sample(noisy_lines(truth, rng.below(1000)), 14)
+    lines[0].two_theta += [0.4, 4.0][rng.below(2)]
+    unhurried = refine(system, truth, copper, lines) catch :undetermined { continue }
+    for max_steps in 1..=6 {
+      hurried = refine(system, truth, copper, lines, Options { max_steps }) catch :not_converged {
+        continue
+      }
+
+      expect hurried == unhurried
+    }
+  }
 }
