@@ -13,6 +13,7 @@ import ./src/input
 import ./src/marquardt
 import ./src/outliers as screening
 import ./src/pattern
+import ./src/reciprocal
 
 pub type Cell = cells.Cell
 pub type System = cells.System
@@ -90,6 +91,7 @@ pub fn refine(
   }
 
   unrefined = input.checked_fit(system, start, wavelength, lines)
+  if not reciprocal.can_determine(lines, system) { fail :undetermined }
   if not marquardt.linearize(unrefined).problem.is_determined() { fail :undetermined }
 
   outliers: List<Size> = if options.reject_outliers {

@@ -142,6 +142,13 @@ test "axial lines don't fix β, even at 90°, where its slopes are only rounding
   expect refine(:monoclinic, cell, copper, lines) fails :undetermined
 }
 
+test "lines with h + k + l = 0 don't fix α, even near 120°, where rounding makes them seem to" {
+  alpha = 119.98 + 0.001 * F64(each(0..20))
+  cell = System.rhombohedral.tie(Cell { ..cell_of(:rhombohedral), alpha })
+  lines = [(1, 0), (1, 1), (2, 0), (2, 1), (3, 1)].map(((h, k)) => exact_line(cell, h, k, -h - k))
+  expect refine(:rhombohedral, cell, copper, lines) fails :undetermined
+}
+
 test "a fit that runs out of steps fails" {
   truth = cell_of(:cubic)
   start = System.cubic.tie(truth * 1.1)

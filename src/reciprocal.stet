@@ -82,6 +82,25 @@ fn newton_step(metric: Metric<F64>, lines: [Line], system: System) -> Row {
   step
 }
 
+// Whether the fitted lines' indices could fix every free parameter. This needs no cell, so the
+// rounding in a nearly flat one can't mislead it.
+pub fn can_determine(lines: [Line], system: System) -> Bool {
+  directions = directions_of(system)
+  var problem = Problem.new(directions.size)
+  for line in lines {
+    if not line.is_fitted() { continue }
+
+    // Each line is scaled alike, or one with high indices would make the others look like rounding.
+    terms = terms_of(line)
+    size = terms[0] + terms[1] + terms[2]
+    var coefficients = [0.0; 6]
+    for i, direction in directions { coefficients[i] = dot(direction, terms) / size }
+    problem.add(coefficients, 0.0)
+  }
+
+  problem.is_determined()
+}
+
 // What each of the metric's coefficients is multiplied by, in a line's sin²θ.
 fn terms_of(line: Line) -> Row {
   (h, k, l) = (F64(line.h), F64(line.k), F64(line.l))

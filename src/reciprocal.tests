@@ -43,3 +43,10 @@ test "a search that jams against a very faint line doesn't say that there's no c
   lines = [exact_line(truth, 1, 1, 3), faint, exact_line(truth, 0, 1, 2)]
   expect best_for(:tetragonal, Cell { ..truth, a: 7.0, c: 4.0 }, lines) is :unknown
 }
+
+test "a line with very high indices doesn't hide one that fixes another parameter" {
+  low = Line { h: 1, k: 0, l: 0, two_theta: 20.0 }
+  high = Line { h: 0, k: 0, l: 1_000_000, two_theta: 20.0 }
+  expect can_determine([low, high], :tetragonal)
+  expect not can_determine([low, Line { ..high, weight: 0.0 }], :tetragonal)
+}
