@@ -55,7 +55,7 @@ Otherwise it fails with a `unitcell.Failure`, which prints as a sentence:
 - `:not_converged` if no best cell was found.
 
 ## Outliers
-A line is rejected if it lies too far from where a fit of the others predicts it, by Student's t. One or two good patterns in a hundred lose a line by chance. At most one line is rejected for every three beyond the number of free parameters. If more than that are bad they can all be missed, so look at the residuals too.
+A line is rejected if it lies too far from where a fit of the others predicts it, by Student's t. One or two good patterns in a hundred lose a line by chance. At most one line is rejected for every three beyond the number of free parameters. If more than that are bad they can all be missed, so look at the residuals too. And bad lines that agree with one another, and outweigh all the rest, can be kept in place of a good one.
 
 The search takes time in proportion to the square of the number of lines: about 10 ms for 100 triclinic lines, a second for 1,000 and over a minute for 10,000. With `reject_outliers: false`, 10,000 take about 20 ms.
 

@@ -38,6 +38,87 @@ test "a heavy, high-angle line that drags the cell to itself is still the one re
   expect refine(:cubic, truth, copper, lines).outliers == [6]
 }
 
+test "a good line that looks worst, while two bad ones drag the cell, is kept in the end" {
+  truth = cell_of(:cubic)
+  high = Line { ..exact_line(truth, 9, 1, 1), weight: 0.5 }
+  bad = Line { ..high, two_theta: high.two_theta + 1.0 }
+  lines = [high, bad, bad] + noisy_lines(truth, 5).first_items(12).list()
+
+  dragged = refine(:cubic, truth, copper, lines, keep_all).residuals
+  expect dragged[0] is some(good) and dragged[1] is some(wrong) and good.abs() > wrong.abs()
+  expect refine(:cubic, truth, copper, lines).outliers == [1, 2]
+}
+
+test "one line is rejected for every three to spare, and no more" {
+  (spare_lines, rejected) = each((2, 0), (3, 1), (5, 1), (6, 2), (8, 2), (9, 3), (11, 3), (12, 4))
+  truth = cell_of(:cubic)
+  var lines = exact_lines(truth).last_items(1 + spare_lines).list()
+
+  // One more is bad than may be rejected, and each stands out from those after it.
+  for position in 0..=rejected { lines[position].two_theta += F64(0.02).powi(position) * 20.0 }
+  lines.extend([Line { ..lines[0], weight: 0.0 }; 3])
+  expect refine(:cubic, truth, copper, lines).outliers == List.filled_by(rejected, i => Size(i))
+}
+
+test "a line that can't diffract in the cell that the others give is rejected" {
+  truth = cell_of(:cubic)
+  lines = noisy_lines(truth, 5) + [Line { h: 11, k: 0, l: 0, two_theta: 160.0 }]
+  refined = refine(:cubic, System.cubic.tie(truth * 1.1), copper, lines)
+  expect refined.outliers == [36] and refined.residuals[36] is none
+  expect is_near(refined.cell, truth, 0.002)
+}
+
+test "a line is kept if the others have no best cell without it" {
+  // Each h 0 1 line is just below its h 0 0, so only 1 0 2 keeps c from infinity.
+  truth = cell_of(:tetragonal)
+  var lines = [1, 2, 3].flat_map(h => {
+    axial = exact_line(truth, h, 0, 0)
+    [axial, Line { ..axial, l: 1, two_theta: axial.two_theta - 0.001 }].list()
+  })
+
+  expect refine(:tetragonal, truth, copper, lines, keep_all) fails :not_converged
+  lines.push(Line { ..lines[0], l: 2, two_theta: lines[0].two_theta + 1.0 })
+  expect refine(:tetragonal, truth, copper, lines)
+    == refine(:tetragonal, truth, copper, lines, keep_all)
+}
+
+test "lines of weight 0 don't change how far out a line has to be" {
+  truth = cell_of(:cubic)
+  var lines = noisy_lines(truth, 3), verdicts = Set<List<Size>>()
+  unweighted = List.filled(360, Line { ..lines[0], weight: 0.0 })
+  for _ in 0..40 {
+    lines[17].two_theta += 0.002
+    outliers = refine(:cubic, truth, copper, lines).outliers
+    expect refine(:cubic, truth, copper, lines + unweighted).outliers == outliers
+    verdicts.add(outliers)
+  }
+
+  expect verdicts.keys() == [[], [17]]
+}
+
+// Tables give t = 10.215 for 3 degrees of freedom, at 1% shared among 5 lines. The other four have
+// s = 0.02582°, so the limit is 10.215 s √(1 + 1/4) = 0.2949° from their mean.
+test "one of five readings is rejected just where the tables of Student's t say" {
+  (error, is_rejected) = each((0.294, false), (0.296, true))
+  lines = [59.97, 59.99, 60.01, 60.03, 60.0 + each(error, -error)].map(two_theta => Line {
+    h: 1,
+    k: 0,
+    l: 0,
+    two_theta,
+  })
+
+  expect refine(:cubic, cell_of(:cubic), 8.0, lines).outliers == if is_rejected { [4] } else { [] }
+}
+
+test "a line has to be 0.000001° out to be rejected, and no more if the others are exact" {
+  system = each(System.all)
+  (error, is_rejected) = each((0.9e-6, false), (1.1e-6, true), (0.005, true))
+  var lines = exact_lines(cell_of(system))
+  lines[7].two_theta += each(error, -error)
+  outliers = refine(system, cell_of(system), copper, lines).outliers
+  expect outliers == if is_rejected { [7] } else { [] }
+}
+
 test "a line is judged by its own weight" {
   truth = cell_of(:orthorhombic)
   var lines = noisy_lines(truth, 6)
