@@ -33,6 +33,15 @@ test "repeated readings of one line give the textbook error of a mean" {
     )
 }
 
+test "one line to spare is enough for errors" {
+  lines = [59.9, 60.1].map(two_theta => Line { h: 1, k: 0, l: 0, two_theta })
+  refined = refine(:cubic, cell_of(:cubic), 8.0, lines)
+
+  // The mean of two readings has an error of half their difference, so σ(θ) = 0.05°.
+  error = 8.0 * F64(3).sqrt() * F64(0.05).to_radians()
+  expect refined.errors is some(errors) and errors.a.is_near(error, 1e-8)
+}
+
 test "the estimated errors match how far refined cells really stray" {
   system = each(System.all)
   truth = cell_of(system)
@@ -108,6 +117,10 @@ test "a line with a bad angle or weight, or that can't diffract, is refused" {
   expect refine_with(Line { ..good_line, h: 11 }) fails :out_of_reach(1)
 }
 
+test "the least and the greatest weight are allowed" {
+  expect refine_with(Line { ..good_line, weight: each(1e-100, 1e100) }) succeeds
+}
+
 test "a bad wavelength or starting cell is refused" {
   cell = cell_of(:hexagonal)
   lines = exact_lines(cell)
@@ -148,6 +161,21 @@ test "lines with h + k + l = 0 don't fix α, even near 120°, where rounding mak
   lines = [(1, 0), (1, 1), (2, 0), (2, 1), (3, 1)].map(((h, k)) => exact_line(cell, h, k, -h - k))
   expect refine(:rhombohedral, cell, copper, lines) fails :undetermined
 }
+
+test "a parameter that's fixed 1e10 times more weakly than another is undetermined" {
+  // The two lines are at one angle, so their slopes differ only by the root of their weights.
+  truth = Cell { ..cell_of(:tetragonal), c: 6.61 }
+  (strong, weak) = (exact_line(truth, 1, 0, 0), exact_line(truth, 0, 0, 1))
+  start = Cell { ..truth, c: 6.6 }
+  refined = refine(:tetragonal, start, copper, [strong, Line { ..weak, weight: 2e-20 }])
+  expect is_near(refined.cell, truth, 1e-3)
+  expect refine(:tetragonal, start, copper, [
+    strong,
+    Line { ..weak, weight: 0.5e-20 },
+  ]) fails :undetermined
+}
+
+expect Options {} == Options { max_steps: 500, reject_outliers: true }
 
 test "a fit that runs out of steps fails" {
   truth = cell_of(:cubic)

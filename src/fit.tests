@@ -32,6 +32,17 @@ test "a step that's worse, no better or impossible is reverted, and raises the d
   expect fit.cell == fit.start and fit.misfit == fit.starting_misfit and fit.damping == 1e-2
 }
 
+test "the damping has a floor, so that it can rise again after any run of accepted steps" {
+  var fit = swollen_fit(:cubic)
+  for _ in 0..400 {
+    trial = fit.begin_trial(ones * -1e-5)
+    fit = if trial.is_better() { trial.accept() } else { trial.revert() }
+  }
+
+  expect fit.steps.all(step => step.outcome == :accepted) and fit.damping == 1e-24
+  expect fit.begin_trial(ones).revert().damping > 1e-24
+}
+
 test "a leap is a trial like any other, and leaves the next step all but undamped" {
   truth = cell_of(:hexagonal)
   (proposed, outcome) =

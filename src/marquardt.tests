@@ -38,6 +38,35 @@ test "a start that's far too large overshoots, and recovers with more damping" {
   expect has_converged(fit) and is_near(fit.cell, truth, 1e-10)
 }
 
+test "a start that's a million times too large recovers by damping alone" {
+  truth = cell_of(:cubic)
+  fit = descended(:cubic, System.cubic.tie(truth * 1e6), exact_lines(truth))
+  expect has_converged(fit) and is_near(fit.cell, truth, 1e-10)
+  expect fit.steps.any(step => step.damping > 1e5)
+  for i in 1..fit.steps.size {
+    before = fit.steps[i - 1]
+    factor = if before.outcome == :reverted { 10.0 } else { 0.1 }
+    expect (fit.steps[i].damping / before.damping).is_near(factor, 1e-12)
+  }
+}
+
+test "a fit whose damping has passed 1e30 is stuck, and leaps" {
+  (reverted, next_damping) = each((32, 1e29), (34, 1e-24))
+  truth = cell_of(:cubic)
+  var fit = descended(:cubic, truth * 1.02, exact_lines(truth), max_steps: 0)
+  for _ in 0..reverted { fit = fit.begin_trial(truth * 0.0).revert() }
+  fit = descend(fit, 200)
+  expect (fit.steps[reverted].damping / next_damping).is_near(1.0, 1e-12)
+  expect has_converged(fit) and is_near(fit.cell, truth, 1e-10)
+}
+
+test "a fit that's still stuck after its leap ends there" {
+  truth = cell_of(:tetragonal)
+  lines = [exact_line(truth, 1, 0, 0), Line { ..exact_line(truth, 0, 0, 1), weight: 1e-30 }]
+  fit = descended(:tetragonal, truth * 1.02, lines)
+  expect not has_converged(fit) and fit.steps.size == 1
+}
+
 test "a start that puts a line at almost 180° isn't mistaken for a minimum" {
   truth = cell_of(:cubic)
   lines = [exact_line(truth, 1, 1, 1), exact_line(truth, 10, 0, 0)]
