@@ -65,7 +65,7 @@ pub fn refine(
   }
 
   claim if succeeds {
-    every step in result.steps { has_symmetry(step.cell, system) }
+    every step in result.steps { step.cell.is_possible() and has_symmetry(step.cell, system) }
   }
 
   claim if succeeds { is_descent(start, result.starting_misfit, result.steps) }
@@ -83,12 +83,24 @@ pub fn refine(
   }
 
   claim if succeeds { identical(result.residuals, given.residuals(result.cell)) }
-  claim if succeeds and not options.reject_outliers { result.outliers.is_empty() }
+
+  // So are the starting misfit and each step's, over those same lines.
+  claim if succeeds {
+    identical(some(result.starting_misfit), given.without(result.outliers).misfit(start))
+  }
+
+  claim if succeeds {
+    every step in result.steps {
+      identical(some(step.misfit), given.without(result.outliers).misfit(step.cell))
+    }
+  }
 
   // The cell that comes back never fits the kept lines worse than the one that went in.
   claim if succeeds {
-    given.without(result.outliers).misfit(start) is some(before) and not (result.misfit > before)
+    given.without(result.outliers).misfit(start) is some(before) and 0.0 <= result.misfit <= before
   }
+
+  claim if succeeds and not options.reject_outliers { result.outliers.is_empty() }
 
   unrefined = input.checked_fit(system, start, wavelength, lines)
   if not reciprocal.can_determine(lines, system) { fail :undetermined }

@@ -3,7 +3,7 @@
 must only panic explicitly
 
 import ./cell { Cell, System, has_symmetry }
-import ./pattern { Pattern }
+import ./pattern { Pattern, are_finite }
 
 const first_damping = 1e-3
 const damping_factor = 10.0
@@ -33,13 +33,18 @@ pub unique type Fit {
   claim identical(@pattern.misfit(@cell), some(@misfit))
   claim every step in @steps { has_symmetry(step.cell, @system) }
   claim identical(@pattern.misfit(@start), some(@starting_misfit))
-  claim not (@misfit > @starting_misfit)
+  claim are_finite(@pattern.lines)
+  claim 0.0 <= @misfit <= @starting_misfit
+  claim every step in @steps {
+    step.cell.is_possible() and identical(@pattern.misfit(step.cell), some(step.misfit))
+  }
   claim is_descent(@start, @starting_misfit, @steps)
   claim identical((@cell, @misfit), state_after(@start, @starting_misfit, @steps, @steps.size))
 
 // Returns none if the starting cell gives a fitted line no angle.
 pub fn Fit.new(system: System, start: Cell, take pattern: Pattern) -> Fit? {
   proved require start.is_possible() and has_symmetry(start, system)
+  proved require are_finite(pattern.lines)
 
   misfit = try pattern.misfit(start)
   Fit { system, pattern, start, starting_misfit: misfit, cell: start, misfit }

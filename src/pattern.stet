@@ -13,6 +13,11 @@ pub data Line { h: Int, k: Int, l: Int, two_theta: F64, weight: F64 = 1.0 }
 
 pub fn Line.is_fitted(self) -> Bool { @weight > 0.0 }
 
+// What it takes for a misfit to be a number, and not a NaN.
+pub spec fn are_finite(lines: [Line]) -> Bool {
+  every line in lines { line.two_theta.is_finite() and line.weight.is_finite() }
+}
+
 pub data Pattern { wavelength: F64, lines: List<Line> }
 
 // Returns the pattern with no weight on the lines at these positions.
@@ -46,10 +51,19 @@ pub fn Pattern.residuals(self, cell: Cell) -> List<F64?> {
 pub fn Pattern.misfit(self, cell: Cell) -> F64? { misfit_of(@metric(cell), @lines) }
 
 pub fn misfit_of(metric: Metric<F64>, lines: [Line]) -> F64? {
+  claim if are_finite(lines) and result is some(misfit) { misfit >= 0.0 }
+
   var total = 0.0
   for line in lines {
+    invariant if are_finite(lines) { total >= 0.0 }
+
     if not line.is_fitted() { continue }
-    residual = line.two_theta - (try metric.two_theta(line))
+    angle = try metric.two_theta(line)
+    prove not angle.is_nan()
+    residual = line.two_theta - angle
+    prove if are_finite(lines) { line.two_theta.is_finite() and line.weight.is_finite() }
+    prove if are_finite(lines) { not residual.is_nan() }
+    prove if are_finite(lines) { line.weight * residual * residual >= 0.0 }
     total += line.weight * residual * residual
   }
 
