@@ -100,6 +100,18 @@ pub fn refine(
     given.without(result.outliers).misfit(start) is some(before) and 0.0 <= result.misfit <= before
   }
 
+  // The outliers are lines that had a weight. Each is listed once, in order, and there's at most
+  // one for every three lines beyond the number of free parameters.
+  claim if succeeds {
+    every position in result.outliers { position < lines.size and lines[position].weight > 0.0 }
+  }
+
+  claim if succeeds {
+    every i in 1..result.outliers.size { result.outliers[i - 1] < result.outliers[i] }
+  }
+
+  spec spare_lines = lines.count(line => line.weight > 0.0) - system.directions().size
+  claim if succeeds { 3 * result.outliers.size <= max(spare_lines, 0) }
   claim if succeeds and not options.reject_outliers { result.outliers.is_empty() }
 
   unrefined = input.checked_fit(system, start, wavelength, lines)

@@ -25,11 +25,25 @@ const full_leverage = 1.0 - 1e-9
 
 // Returns the outliers' positions, in order.
 pub fn find(unrefined: Fit, max_steps: Size) -> List<Size> fails Failure {
+  claim if succeeds { are_fitted_once(result, unrefined.pattern) }
+  claim if succeeds {
+    every i in 1..result.size { result[i - 1] < result[i] }
+  }
+
+  claim if succeeds { 3 * result.size <= max(unrefined.spare_lines(), 0) }
+
   var suspects = List<Size>(), outliers = List<Size>()
   var survey = survey_of(fit_without(unrefined, [], max_steps))
 
   // Setting aside more than this would leave only lines that happen to agree closely.
-  for _ in 0..unrefined.spare_lines() / 3 {
+  for round in 0..unrefined.spare_lines() / 3 {
+    invariant outliers.size <= suspects.size == round
+    invariant are_fitted_once(suspects, unrefined.pattern)
+    invariant are_fitted_once(outliers, unrefined.pattern)
+    invariant if survey.worst is some(worst) {
+      unrefined.pattern.has_fitted_line(worst) and not suspects.has(worst)
+    }
+
     suspect = survey.worst else break
     suspects.push(suspect)
     rest = fit_without(unrefined, suspects, max_steps)
@@ -49,6 +63,13 @@ pub fn find(unrefined: Fit, max_steps: Size) -> List<Size> fails Failure {
   outliers.sorted()
 }
 
+// Whether these are the positions of fitted lines, with none repeated.
+spec fn are_fitted_once(positions: [Size], pattern: Pattern) -> Bool {
+  every i, position in positions {
+    pattern.has_fitted_line(position) and every j in 0..i { positions[j] != position }
+  }
+}
+
 // Refines afresh from the starting cell, as if the lines at these positions had no weight.
 pub fn fit_without(unrefined: Fit, left_out: [Size], max_steps: Size) -> Fit fails Failure {
   fit = descend(unrefined.restarted_without(left_out), max_steps)
@@ -62,6 +83,8 @@ pub fn fit_without(unrefined: Fit, left_out: [Size], max_steps: Size) -> Fit fai
 type Survey { worst: Size? = none, unchecked: Int = 0 }
 
 fn survey_of(fit: Fit) -> Survey {
+  claim if result.worst is some(worst) { fit.pattern.has_fitted_line(worst) }
+
   // A bad line can send the cell off to infinity, and then the starting cell is the better guide.
   linearized = if has_converged(fit) {
     linearize(fit)
@@ -91,6 +114,9 @@ fn survey_of(fit: Fit) -> Survey {
 
 // Returns the suspects that lie too far from where the fit of the other lines predicts them.
 fn those_that_disagree(suspects: [Size], pattern: Pattern, rest: Fit) -> List<Size> {
+  proved require are_fitted_once(suspects, pattern)
+  claim are_fitted_once(result, pattern) and result.size <= suspects.size
+
   spare_lines = rest.spare_lines()
   if spare_lines < 1 or not has_converged(rest) { return [] }
 
@@ -100,7 +126,7 @@ fn those_that_disagree(suspects: [Size], pattern: Pattern, rest: Fit) -> List<Si
   // The worst of many lines is bound to look unlikely, so they share the chance between them.
   chance = false_alarm_chance / F64(pattern.lines.count(line => line.is_fitted()))
   suspects.filter(suspect => {
-    line = pattern.lines.get(suspect) else panic("a suspect is one of the pattern's lines")
+    line = pattern.lines[suspect]
     alone = Pattern { wavelength: pattern.wavelength, lines: [line] }
     residual = alone.residuals(rest.cell)[0] else return true
     [equation] = alone.equations(rest.cell, rest.system) else panic("a suspect has a weight")

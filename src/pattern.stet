@@ -20,6 +20,10 @@ pub spec fn are_finite(lines: [Line]) -> Bool {
 
 pub data Pattern { wavelength: F64, lines: List<Line> }
 
+pub spec fn Pattern.has_fitted_line(self, position: Int) -> Bool {
+  0 <= position < @lines.size and @lines[position].weight > 0.0
+}
+
 // Returns the pattern with no weight on the lines at these positions.
 pub fn Pattern.without(self, left_out: [Size]) -> Pattern {
   claim identical(result.wavelength, @wavelength) and result.lines.size == @lines.size
@@ -78,6 +82,8 @@ pub data Equation { line: Size, slopes: Row, residual: F64 }
 // the system's directions. It's with respect to a relative change, which makes the slopes alike in
 // size whatever the unit of length.
 pub fn Pattern.equations(self, cell: Cell, system: System) -> List<Equation> {
+  claim every equation in result { @has_fitted_line(equation.line) }
+
   var parameters = Dual.variables([1.0; 6])
   for i, parameter in parameters_of(cell) { parameters[i] *= parameter }
   metric = metric_of(parameters, @wavelength)
