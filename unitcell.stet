@@ -68,6 +68,7 @@ pub fn refine(
     every step in result.steps { step.cell.is_possible() and has_symmetry(step.cell, system) }
   }
 
+  claim if succeeds { result.steps.size <= options.max_steps }
   claim if succeeds { is_descent(start, result.starting_misfit, result.steps) }
   claim if succeeds {
     identical(

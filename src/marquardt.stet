@@ -23,12 +23,14 @@ pub fn descend(take unrefined: Fit, max_steps: Size) -> Fit {
   claim terminates
   claim result.system == old unrefined.system and identical(result.start, old unrefined.start)
   claim identical(result.pattern, old unrefined.pattern)
+  claim result.steps.size <= old unrefined.steps.size + max_steps
 
   var fit = take unrefined, has_leapt = false
   for taken in 0..max_steps {
     // The prover can find these itself, but only by a long search.
     invariant fit.system == old unrefined.system and identical(fit.start, old unrefined.start)
     invariant identical(fit.pattern, old unrefined.pattern)
+    invariant fit.steps.size == old unrefined.steps.size + taken
 
     linearized = linearize(fit)
     problem = linearized.problem
