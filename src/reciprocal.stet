@@ -96,9 +96,10 @@ pub fn can_determine(lines: [Line], system: System) -> Bool {
     var coefficients = [0.0; 6]
     for i, direction in directions { coefficients[i] = dot(direction, terms) / size }
     problem.add(coefficients, 0.0)
+    if problem.is_determined() { return true }
   }
 
-  problem.is_determined()
+  false
 }
 
 // What each of the metric's coefficients is multiplied by, in a line's sin²θ.
