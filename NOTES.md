@@ -4,6 +4,7 @@
 - An angle says nothing about a length without a wavelength, and the spec names none. The caller passes one for the whole pattern, and a line's angle is taken to be 2θ, in degrees. No zero offset is refined.
 - The spec doesn't say what an outlier is. Here it's a line that disagrees with the rest by more than their scatter can explain, at a level of 1% for the whole pattern.
 - Misfits over different sets of lines can't be compared. So the reported steps are those of one fit, from the starting cell, to the lines that were kept. The fits that looked for outliers obey the same rules, and aren't reported.
+- The spec asks for damped steps, but those alone can miss a best cell that exists, against rule 5. So a fit may also try one step that isn't damped, the leap below. Where weights differ by about 1e8 or more, even that can fail, and the call says `:not_converged`.
 
 ## Rules that must always hold
 1. Every trial step is accepted or reverted before the next begins, and a reverted step leaves my cell exactly as it was.

@@ -36,7 +36,9 @@ That prints `a = 4.914, c = 5.404`. demo/main.stet is a longer program, with a m
 | `:monoclinic` | α = γ = 90° |
 | `:triclinic` | none |
 
-The options are `unitcell.Options { max_steps: 500, reject_outliers: true }` by default.
+The options are `unitcell.Options { max_steps: 500, reject_outliers: true }` by default. A `max_steps` that's too low fails the call, and never changes its answer.
+
+A fit that gets stuck, or hasn't converged in 50 steps, tries one leap straight to the best cell. That's a trial step like any other, and it's listed with a damping of 1e-24.
 
 ## What comes out
 | Field | What it holds |
@@ -52,7 +54,7 @@ Otherwise it fails with a `unitcell.Failure`, which prints as a sentence:
 - `:zero_indices(i)`, `:bad_angle(i)` or `:bad_weight(i)` for a bad line, and `:out_of_reach(i)` for one that can't diffract in the starting cell.
 - `:bad_wavelength`, `:impossible_cell` or `:broken_ties`.
 - `:undetermined` if the lines don't fix every free parameter, as when they're all h k 0.
-- `:not_converged` if no best cell was found.
+- `:not_converged` if no cell fits best, as when the lines would need an infinite length, or if a fit ran out of steps. If the weights differ by a factor of about 1e8 or more, rounding can also hide a best cell that exists.
 
 ## Outliers
 A line is rejected if it lies too far from where a fit of the others predicts it, by Student's t. One or two good patterns in a hundred lose a line by chance. At most one line is rejected for every three beyond the number of free parameters. If more than that are bad they can all be missed, so look at the residuals too. And bad lines that agree with one another, and outweigh all the rest, can be kept in place of a good one.
@@ -62,10 +64,22 @@ The search takes time in proportion to the square of the number of lines: about 
 ## What's proved
 - Every trial step is accepted or reverted before the next begins. The types enforce that.
 - A reverted step leaves the cell and the misfit exactly as they were, and an accepted one lowers the misfit. The refined cell is where the steps end, and never fits the kept lines worse than the starting cell does.
+- The starting misfit, each step's and the final one are each calculated from their own cell, over the same lines: all that have a weight, but for the listed outliers. The starting and final misfits are never negative or NaN. The residuals are calculated from the refined cell.
 - The system's ties hold exactly after every step, and in the refined cell.
+- The outliers are positions of lines that had a weight, each listed once, in order. There's at most one for every three lines beyond the number of free parameters, and none if `reject_outliers` is false.
 - A call with a line whose indices are all zero fails.
-- The misfit and the residuals are calculated from the refined cell, and the misfit leaves out no weighted line but the listed outliers. The formulas for them are only tested.
-- Every call ends, and no index or count goes out of range. A few internal assumptions are checked at run time, and would panic if they were wrong.
+- Every call ends, no more than `max_steps` steps are reported, and no index or count goes out of range.
+
+The proofs stop short of the arithmetic. They take the formulas for angles and misfits, and each system's number of free parameters, as given. Nor do they say that any call succeeds, or that any line is rejected.
+
+## What's checked at run time
+- A cell is returned only if the lines fix it, and no further step could gain more than the misfit's rounding. That's checked on every call, and the check itself is only tested.
+- A few internal assumptions would panic if they were wrong, such as that a cell with a misfit gives each fitted line an angle.
 
 ## What's only tested
-Angles, misfits and derivatives are compared with a separate model that builds the cell from vectors. Tests also cover that good input succeeds and reaches the minimum in all seven systems, that the errors match the spread of simulated refinements, which lines are rejected, and the other failures.
+- Angles, misfits and derivatives agree with a separate model that builds the cell from vectors.
+- Good input succeeds and reaches the minimum in all seven systems, even for a nearly flat cell, a rough start or a line with a huge weight.
+- The errors match textbook cases, and the spread of simulated refinements.
+- Which lines are rejected, including the level of the t test, and that a good line which was set aside is judged anew.
+- A lower `max_steps` gives the same answer or fails.
+- The damping's schedule and limits, and the other failures.
