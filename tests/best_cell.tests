@@ -1,6 +1,5 @@
 // If there's a best cell, it's found. These lines are exact, so the best cell is the true one.
 
-import arrays
 import random
 import ../src/samples { cell_of, copper, exact_line, exact_lines, is_near }
 import ../unitcell { Cell, Line, Options, System, refine }
@@ -52,7 +51,7 @@ test "a triclinic cell that's nearly flat is found from a rough start" (seed: In
   for _ in 0..20 {
     (alpha, beta) = (60.0 + 60.0 * rng.float(), 168.0 + 7.0 * rng.float())
     gamma = 180.0 - alpha + (180.0 - beta) * (1.8 * rng.float() - 0.9)
-    [a, b, c] = arrays.map([0; 3], _ => 10.0 + 20.0 * rng.float())
+    (a, b, c) = (10.0 + 20.0 * rng.float(), 10.0 + 20.0 * rng.float(), 10.0 + 20.0 * rng.float())
     truth = Cell { a, b, c, alpha, beta, gamma }
     start = Cell { ..truth, beta: beta - 6.0 * rng.float() }
 
