@@ -207,3 +207,11 @@ test "a limit on steps can fail a call, but never changes what it returns" (
     }
   }
 }
+
+test "a bad line is rejected even if its weight pins the cell to it" {
+  truth = cell_of(:cubic)
+  var lines = noisy_lines(truth, 3)
+  lines[17] = Line { ..lines[17], two_theta: lines[17].two_theta + 1.0, weight: 1e12 }
+  refined = refine(:cubic, truth, copper, lines)
+  expect refined.outliers == [17] and is_near(refined.cell, truth, 0.002)
+}
