@@ -215,3 +215,26 @@ test "a bad line is rejected even if its weight pins the cell to it" {
   refined = refine(:cubic, truth, copper, lines)
   expect refined.outliers == [17] and is_near(refined.cell, truth, 0.002)
 }
+
+test "whatever the weights, a line that the others show to be far out is rejected" (
+  seed: Int,
+  system: System,
+) {
+  truth = cell_of(system)
+  var rng = random.new(seed)
+  for _ in 0..10 {
+    // Some good lines are very heavy too, and as precise as their weights say.
+    var lines = noisy_lines(truth, rng.below(1000))
+    for _ in 0..rng.between(0, 3) {
+      at = rng.below(lines.size)
+      Line { h, k, l, .. } = lines[at]
+      lines[at] = Line { ..exact_line(truth, h, k, l), weight: F64(10).pow(16.0 * rng.float()) }
+    }
+
+    bad = rng.below(lines.size)
+    lines[bad].two_theta += 0.5 + 2.0 * rng.float()
+    lines[bad].weight = F64(10).pow(16.0 * rng.float())
+    refined = refine(system, truth, copper, lines)
+    expect refined.outliers.has(bad) and is_near(refined.cell, truth, 0.05)
+  }
+}
