@@ -24,4 +24,5 @@
 - `max_steps` counts accepted and reverted steps, and applies to each fit by itself, including those that look for outliers. If any of them runs out, the call fails with `:not_converged`, so the limit never changes what a call returns.
 - A parameter that the lines fix 1e10 times more weakly than another counts as undetermined.
 - A line within 0.000001° of where the others predict it is never an outlier.
+- A line can be an outlier however heavy it is, so a huge weight doesn't protect it.
 - The only line that fixes a parameter is never an outlier. If only two fix it and they disagree, both are kept, and the search for outliers ends there.

@@ -74,9 +74,14 @@ pub data Linearized { equations: List<Equation>, problem: Problem }
 
 pub fn linearize(fit: Fit) -> Linearized {
   equations = fit.pattern.equations(fit.cell, fit.system)
-  var problem = Problem.new(fit.system.directions().size)
-  for equation in equations { problem.add(equation.slopes, equation.residual) }
+  problem = problem_of(equations, fit.system)
   Linearized { equations, problem }
+}
+
+pub fn problem_of(equations: [Equation], system: System) -> Problem {
+  var problem = Problem.new(system.directions().size)
+  for equation in equations { problem.add(equation.slopes, equation.residual) }
+  problem
 }
 
 // Whether all that an undamped step could gain is lost in the misfit's own rounding. A small step

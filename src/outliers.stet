@@ -6,11 +6,13 @@
 
 must only panic explicitly
 
+import ./cell { System }
 import ./fit { Fit }
 import ./input { Failure }
 import ./least_squares { dot }
-import ./marquardt { descend, has_converged, linearize }
-import ./pattern { Pattern }
+import ./marquardt { descend, has_converged, linearize, problem_of }
+import ./pattern { Equation, Pattern }
+import ./reciprocal { can_determine }
 import ./student
 
 // About this share of patterns whose errors are all normal will lose a line by chance.
@@ -20,8 +22,9 @@ const false_alarm_chance = 0.01
 // of a calculated pattern would be rejected for their rounding.
 const least_outlier = 1e-6
 
-// A line with more leverage than this fixes a parameter by itself, so no other can check it.
-const full_leverage = 1.0 - 1e-9
+// With more leverage than this, what a line's removal would gain can be lost in rounding, unless
+// the problem is solved without it. No more than six lines can have so much.
+const high_leverage = 0.999
 
 // Returns the outliers' positions, in order.
 pub fn find(unrefined: Fit, max_steps: Size) -> List<Size> fails Failure {
@@ -79,7 +82,8 @@ pub fn fit_without(unrefined: Fit, left_out: [Size], max_steps: Size) -> Fit fai
   fit
 }
 
-// The line whose removal would lower the misfit most, and how many lines can't be checked.
+// The line whose removal would lower the misfit most, and how many lines can't be checked,
+// because each is the only one that fixes a parameter.
 type Survey { worst: Size? = none, unchecked: Int = 0 }
 
 fn survey_of(fit: Fit) -> Survey {
@@ -97,12 +101,15 @@ fn survey_of(fit: Fit) -> Survey {
   var survey = Survey {}, largest_drop = 0.0
   for equation in linearized.equations {
     leverage = linearized.problem.variance(equation.slopes)
-    if leverage > full_leverage {
+    drop = if leverage <= high_leverage {
+      (equation.residual - dot(equation.slopes, step)).powi(2) / (1.0 - leverage)
+    } else if can_determine(fit.pattern.without([equation.line]).lines, fit.system) {
+      drop_without(equation, linearized.equations, fit.system)
+    } else {
       survey.unchecked += 1
       continue
     }
 
-    drop = (equation.residual - dot(equation.slopes, step)).powi(2) / (1.0 - leverage)
     if drop > largest_drop {
       survey.worst = equation.line
       largest_drop = drop
@@ -110,6 +117,13 @@ fn survey_of(fit: Fit) -> Survey {
   }
 
   survey
+}
+
+// How far the sum of squares would fall without one equation, by solving the others.
+fn drop_without(left_out: Equation, equations: [Equation], system: System) -> F64 {
+  others = problem_of(equations.filter(equation => equation.line != left_out.line), system)
+  surprise = left_out.residual - dot(left_out.slopes, others.solve(0.0))
+  surprise * surprise / (1.0 + others.variance(left_out.slopes))
 }
 
 // Returns the suspects that lie too far from where the fit of the other lines predicts them.
