@@ -238,3 +238,13 @@ test "whatever the weights, a line that the others show to be far out is rejecte
     expect refined.outliers.has(bad) and is_near(refined.cell, truth, 0.05)
   }
 }
+
+test "a bad line is rejected, though a fit that keeps it crawls until it runs out of steps" {
+  truth = cell_of(:rhombohedral)
+  lines = [(1, 0, 0), (1, 1, 0), (1, 1, 1), (1, -1, 0), (2, 1, 0), (2, 1, 1), (2, 2, 1)].map(
+    ((h, k, l)) => exact_line(truth, h, k, l)
+  ) + [Line { h: 1, k: 1, l: 1, two_theta: 100.0, weight: 1e4 }]
+  expect refine(:rhombohedral, truth, copper, lines, keep_all) fails :not_converged
+  refined = refine(:rhombohedral, truth, copper, lines)
+  expect refined.outliers == [7] and is_near(refined.cell, truth, 1e-10)
+}
