@@ -21,7 +21,8 @@
 - The damping starts at 0.001. It's multiplied by 10 after a reverted step, and divided by 10 after an accepted one, down to 1e-24.
 - A fit that's stuck, or hasn't converged in 50 steps, tries one leap to the best cell, which it finds through the reciprocal metric. That's reported as a trial step with a damping of 1e-24, and the damping goes on from there. If the metric shows that no cell fits best, the fit ends.
 - A fit has converged when no step could gain more than the misfit's rounding. A start that's already there gives no steps.
-- `max_steps` counts accepted and reverted steps, and applies to each fit by itself, including those that look for outliers. If any of them runs out, the call fails with `:not_converged`, so the limit never changes what a call returns.
+- `max_steps` counts the accepted and reverted steps of the reported fit. If that runs out, the call fails with `:not_converged`, so the limit never changes what a call returns.
+- Each fit that looks for outliers may take 500 steps, whatever `max_steps` is. If it runs out, it's taken to have no best cell, and no line is rejected on its word.
 - A parameter that the lines fix 1e10 times more weakly than another counts as undetermined.
 - A line within 0.000001° of where the others predict it is never an outlier.
 - A line can be an outlier however heavy it is, so a huge weight doesn't protect it.

@@ -54,7 +54,7 @@ Otherwise it fails with a `unitcell.Failure`, which prints as a sentence:
 - `:zero_indices(i)`, `:bad_angle(i)` or `:bad_weight(i)` for a bad line, and `:out_of_reach(i)` for one that can't diffract in the starting cell.
 - `:bad_wavelength`, `:impossible_cell` or `:broken_ties`.
 - `:undetermined` if the lines don't fix every free parameter, as when they're all h k 0.
-- `:not_converged` if no cell fits best, as when the lines would need an infinite length, or if a fit ran out of steps. If the weights differ by a factor of about 1e8 or more, rounding can also hide a best cell that exists.
+- `:not_converged` if no cell fits best, as when the lines would need an infinite length, or if the fit ran out of steps. If the weights differ by a factor of about 1e8 or more, rounding can also hide a best cell that exists.
 
 ## Outliers
 A line is rejected if it lies too far from where a fit of the others predicts it, by Student's t. One or two good patterns in a hundred lose a line by chance. At most one line is rejected for every three beyond the number of free parameters. If more than that are bad they can all be missed, so look at the residuals too. And bad lines that agree with one another, and outweigh all the rest, can be kept in place of a good one.

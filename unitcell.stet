@@ -23,8 +23,8 @@ pub type Outcome = fits.Outcome
 pub type Failure = input.Failure
 
 pub data Options {
-  // The most trial steps that a fit may take, whether they're accepted or reverted. If any fit
-  // needs more, including one that looks for outliers, the call fails.
+  // The most trial steps that the fit to the kept lines may take, whether they're accepted or
+  // reverted. If it needs more, the call fails. The search for outliers doesn't count toward it.
   max_steps: Size = 500,
   // If this is false, every line that has a weight is fitted, however badly it agrees.
   reject_outliers: Bool = true,
@@ -119,11 +119,7 @@ pub fn refine(
   if not reciprocal.can_determine(lines, system) { fail :undetermined }
   if not marquardt.linearize(unrefined).problem.is_determined() { fail :undetermined }
 
-  outliers: List<Size> = if options.reject_outliers {
-    screening.find(unrefined, options.max_steps)
-  } else {
-    []
-  }
+  outliers: List<Size> = if options.reject_outliers { screening.find(unrefined) } else { [] }
 
   fit = screening.fit_without(unrefined, outliers, options.max_steps)
   if not marquardt.has_converged(fit) { fail :not_converged }

@@ -8,7 +8,6 @@ must only panic explicitly
 
 import ./cell { System }
 import ./fit { Fit }
-import ./input { Failure }
 import ./least_squares { dot }
 import ./marquardt { descend, has_converged, linearize, problem_of }
 import ./pattern { Equation, Pattern }
@@ -26,17 +25,18 @@ const least_outlier = 1e-6
 // the problem is solved without it. No more than six lines can have so much.
 const high_leverage = 0.999
 
-// Returns the outliers' positions, in order.
-pub fn find(unrefined: Fit, max_steps: Size) -> List<Size> fails Failure {
-  claim if succeeds { are_fitted_once(result, unrefined.pattern) }
-  claim if succeeds {
-    every i in 1..result.size { result[i - 1] < result[i] }
-  }
+// A bad line can keep a fit crawling for thousands of steps, so after this many the search takes it
+// for one with no best cell. If this were the caller's limit, that would change the outliers.
+const search_steps = 500
 
-  claim if succeeds { 3 * result.size <= max(unrefined.spare_lines(), 0) }
+// Returns the outliers' positions, in order.
+pub fn find(unrefined: Fit) -> List<Size> {
+  claim are_fitted_once(result, unrefined.pattern)
+  claim every i in 1..result.size { result[i - 1] < result[i] }
+  claim 3 * result.size <= max(unrefined.spare_lines(), 0)
 
   var suspects = List<Size>(), outliers = List<Size>()
-  var survey = survey_of(fit_without(unrefined, [], max_steps))
+  var survey = survey_of(fit_without(unrefined, [], search_steps))
 
   // Setting aside more than this would leave only lines that happen to agree closely.
   for round in 0..unrefined.spare_lines() / 3 {
@@ -49,7 +49,7 @@ pub fn find(unrefined: Fit, max_steps: Size) -> List<Size> fails Failure {
 
     suspect = survey.worst else break
     suspects.push(suspect)
-    rest = fit_without(unrefined, suspects, max_steps)
+    rest = fit_without(unrefined, suspects, search_steps)
     next = survey_of(rest)
 
     // If only two lines fix a parameter and they disagree, there's no telling which is wrong.
@@ -74,12 +74,8 @@ spec fn are_fitted_once(positions: [Size], pattern: Pattern) -> Bool {
 }
 
 // Refines afresh from the starting cell, as if the lines at these positions had no weight.
-pub fn fit_without(unrefined: Fit, left_out: [Size], max_steps: Size) -> Fit fails Failure {
-  fit = descend(unrefined.restarted_without(left_out), max_steps)
-
-  // A fit that was cut short would pass for one with no best cell, and other lines would be lost.
-  if fit.steps.size >= max_steps and not has_converged(fit) { fail :not_converged }
-  fit
+pub fn fit_without(unrefined: Fit, left_out: [Size], max_steps: Size) -> Fit {
+  descend(unrefined.restarted_without(left_out), max_steps)
 }
 
 // The line whose removal would lower the misfit most, and how many lines can't be checked,

@@ -176,7 +176,7 @@ test "about one good pattern in a hundred loses a line" {
   expect 3 <= alarms <= 22
 }
 
-test "a search that runs out of steps fails, and doesn't keep the bad line" {
+test "a call that runs out of steps fails, and doesn't keep the bad line" {
   truth = cell_of(:triclinic)
   var lines = noisy_lines(truth, 0).last_items(14).list()
   lines[5].two_theta += 0.4
