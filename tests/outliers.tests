@@ -1,5 +1,5 @@
 import random
-import ../src/samples { cell_of, copper, exact_line, exact_lines, is_near, noisy_lines }
+import ../src/samples { cell_of, copper, exact_line, exact_lines, is_near, noisy_lines, parameters }
 import ../unitcell { Line, Options, System, refine }
 
 const keep_all = Options { reject_outliers: false }
@@ -235,7 +235,10 @@ test "whatever the weights, a line that the others show to be far out is rejecte
     lines[bad].two_theta += 0.5 + 2.0 * rng.float()
     lines[bad].weight = F64(10).pow(16.0 * rng.float())
     refined = refine(system, truth, copper, lines)
-    expect refined.outliers.has(bad) and is_near(refined.cell, truth, 0.05)
+    expect refined.outliers.has(bad)
+    for i, parameter in parameters(truth) {
+      expect parameters(refined.cell)[i].is_near(parameter, parameter * 0.002)
+    }
   }
 }
 
