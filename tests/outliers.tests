@@ -251,3 +251,14 @@ test "a bad line is rejected, though a fit that keeps it crawls until it runs ou
   refined = refine(:rhombohedral, truth, copper, lines)
   expect refined.outliers == [7] and is_near(refined.cell, truth, 1e-10)
 }
+
+test "two lines that alone fix c and disagree don't hide a bad line among the rest" {
+  truth = cell_of(:hexagonal)
+  var lines =
+    [1, 2, 3, 4].flat_map(h => [exact_line(truth, h, 0, 0), exact_line(truth, h, 1, 0)].list())
+  lines.extend([exact_line(truth, 0, 0, 2), exact_line(truth, 0, 0, 4)])
+  lines[9].two_theta += 2.0
+  lines[3].two_theta += 0.5
+  refined = refine(:hexagonal, truth, copper, lines)
+  expect refined.outliers == [3] and refined.cell.a.is_near(truth.a, 1e-5)
+}
