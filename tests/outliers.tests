@@ -262,3 +262,29 @@ test "two lines that alone fix c and disagree don't hide a bad line among the re
   refined = refine(:hexagonal, truth, copper, lines)
   expect refined.outliers == [3] and refined.cell.a.is_near(truth.a, 1e-5)
 }
+
+test "the lines that can be checked are judged, whatever is wrong with those that can't" (
+  seed: Int,
+) {
+  system = each(System.tetragonal, System.hexagonal, System.orthorhombic)
+  truth = cell_of(system)
+  var rng = random.new(seed), lines = List<Line>()
+  for h in 1..=4 {
+    for k in 0..=3 { lines.push(exact_line(truth, h, k, 0)) }
+  }
+
+  checkable = lines.size
+  bad = rng.sample(List.filled_by(checkable, position => position), rng.between(1, 2))
+  for position in bad { lines[position].two_theta += 0.3 + 2.0 * rng.float() }
+
+  // Only one or two lines fix c, and each is out by anything up to 3°.
+  for l in 2..2 + rng.between(1, 2) {
+    line = exact_line(truth, rng.below(3), rng.below(3), l)
+    lines.push(Line { ..line, two_theta: line.two_theta + 3.0 * rng.float().powi(3) })
+  }
+
+  for edit line in lines { line.two_theta += 0.01 * rng.normal() }
+  outliers = refine(system, truth, copper, lines).outliers
+  expect bad.all(position => outliers.has(position))
+  expect outliers.all(position => position < checkable)
+}
