@@ -26,4 +26,4 @@
 - A parameter that the lines fix 1e10 times more weakly than another counts as undetermined.
 - A line within 0.000001° of where the others predict it is never an outlier.
 - A line can be an outlier however heavy it is, so a huge weight doesn't protect it.
-- The only line that fixes a parameter is never an outlier. If only two fix it and they disagree, both are kept, and the search for outliers ends there.
+- The only line that fixes a parameter is never an outlier. If only two fix it and they disagree, both are kept. The search goes on without one of them, which counts toward the limit of one line in three.

@@ -35,7 +35,7 @@ pub fn find(unrefined: Fit) -> List<Size> {
   claim every i in 1..result.size { result[i - 1] < result[i] }
   claim 3 * result.size <= max(unrefined.spare_lines(), 0)
 
-  var suspects = List<Size>(), outliers = List<Size>()
+  var suspects = List<Size>(), outliers = List<Size>(), undecided = List<Size>()
   var survey = survey_of(fit_without(unrefined, [], search_steps))
 
   // Setting aside more than this would leave only lines that happen to agree closely.
@@ -52,8 +52,9 @@ pub fn find(unrefined: Fit) -> List<Size> {
     rest = fit_without(unrefined, suspects, search_steps)
     next = survey_of(rest)
 
-    // If only two lines fix a parameter and they disagree, there's no telling which is wrong.
-    if next.unchecked > survey.unchecked { break }
+    // If only two lines fix a parameter and they disagree, there's no telling which is wrong. Both
+    // are kept in the end, but one stays aside till then, or they'd swell the scatter of the rest.
+    if next.unchecked > survey.unchecked { undecided.push(suspect) }
 
     // A good line may have been set aside while a bad one dragged the cell, so all are judged anew.
     if not those_that_disagree([suspect], unrefined.pattern, rest).is_empty() {
@@ -63,7 +64,7 @@ pub fn find(unrefined: Fit) -> List<Size> {
     survey = next
   }
 
-  outliers.sorted()
+  outliers.filter(position => not undecided.has(position)).sorted()
 }
 
 // Whether these are the positions of fitted lines, with none repeated.
