@@ -288,3 +288,21 @@ test "the lines that can be checked are judged, whatever is wrong with those tha
   expect bad.all(position => outliers.has(position))
   expect outliers.all(position => position < checkable)
 }
+
+// Four readings of 1 0 0, whose mean has a standard error of 0.013°. At a wavelength of 8, a mean
+// of 60° puts 2 0 0 at 180°.
+fn readings_around(mean: F64) -> List<Line> {
+  [-0.03, -0.01, 0.01, 0.03].map(error => Line { h: 1, k: 0, l: 0, two_theta: mean + error })
+}
+
+test "a good line near 180° is kept, though the others put it just out of reach" {
+  // It puts 1 0 0 at 59.997°, which is only 3.3 standard errors from their mean.
+  lines = readings_around(60.04) + [Line { h: 2, k: 0, l: 0, two_theta: 179.0 }]
+  expect refine(:cubic, cell_of(:cubic), 8.0, lines).outliers.is_empty()
+}
+
+test "a bad line is rejected, though the others put it near 180°, where any angle seems possible" {
+  // It puts 1 0 0 at 59.0°, which is 78 standard errors from their mean.
+  lines = readings_around(59.999) + [Line { h: 2, k: 0, l: 0, two_theta: 160.0 }]
+  expect refine(:cubic, cell_of(:cubic), 8.0, lines).outliers == [4]
+}
