@@ -306,3 +306,22 @@ test "a bad line is rejected, though the others put it near 180°, where any ang
   lines = readings_around(59.999) + [Line { h: 2, k: 0, l: 0, two_theta: 160.0 }]
   expect refine(:cubic, cell_of(:cubic), 8.0, lines).outliers == [4]
 }
+
+// Student's t is also the root of what the line adds to the misfit, over the others' scatter. That
+// needs no slopes, and holds at any angle. The limit for these five lines is 10.215.
+test "at any angle, a line is judged by how much it adds to the misfit" (seed: Int) {
+  var rng = random.new(seed)
+  for _ in 0..50 {
+    others = readings_around(60.0 + (2.0 * rng.float() - 1.0).powi(3))
+    two_theta = 180.0 - F64(10).pow(3.5 * rng.float() - 2.0)
+    weight = F64(10).pow(4.0 * rng.float() - 2.0)
+    lines = others + [Line { h: 2, k: 0, l: 0, two_theta, weight }]
+
+    without = refine(:cubic, cell_of(:cubic), 8.0, others, keep_all).misfit
+    added = refine(:cubic, cell_of(:cubic), 8.0, lines, keep_all).misfit - without
+    t = (added / (without / 3.0)).sqrt()
+    outliers = refine(:cubic, cell_of(:cubic), 8.0, lines).outliers
+    if t < 9.0 { expect outliers.is_empty() }
+    if t > 11.5 { expect outliers == [4] }
+  }
+}
