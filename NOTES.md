@@ -25,5 +25,6 @@
 - Each fit that looks for outliers may take 500 steps, whatever `max_steps` is. If it runs out, it's taken to have no best cell, and no line is rejected on its word.
 - A parameter that the lines fix 1e10 times more weakly than another counts as undetermined.
 - A line within 0.000001° of where the others predict it is never an outlier.
+- A line that the others put out of reach is judged like any other, by how far they miss its sin²θ.
 - A line can be an outlier however heavy it is, so a huge weight doesn't protect it.
 - The only line that fixes a parameter is never an outlier. If only two fix it and they disagree, both are kept. The search goes on without one of them, which counts toward the limit of one line in three.

@@ -6,11 +6,12 @@
 
 must only panic explicitly
 
+import math { pi }
 import ./cell { System }
 import ./fit { Fit }
-import ./least_squares { dot }
+import ./least_squares { Problem, dot }
 import ./marquardt { descend, has_converged, linearize, problem_of }
-import ./pattern { Equation, Pattern }
+import ./pattern { Equation, Line, Pattern, Prediction }
 import ./reciprocal { can_determine }
 import ./student
 
@@ -132,16 +133,31 @@ fn those_that_disagree(suspects: [Size], pattern: Pattern, rest: Fit) -> List<Si
   if spare_lines < 1 or not has_converged(rest) { return [] }
 
   problem = linearize(rest).problem
+  metric = pattern.metric(rest.cell)
   scatter = rest.misfit / F64(spare_lines)
 
   // The worst of many lines is bound to look unlikely, so they share the chance between them.
   chance = false_alarm_chance / F64(pattern.lines.count(line => line.is_fitted()))
   suspects.filter(suspect => {
     line = pattern.lines[suspect]
-    alone = Pattern { wavelength: pattern.wavelength, lines: [line] }
-    residual = alone.residuals(rest.cell)[0] else return true
-    [equation] = alone.equations(rest.cell, rest.system) else panic("a suspect has a weight")
-    t = equation.residual / (scatter * (1.0 + problem.variance(equation.slopes))).sqrt()
-    residual.abs() > least_outlier and student.tail(t, spare_lines) < chance
+    if metric.two_theta(line) is some(angle) and (line.two_theta - angle).abs() <= least_outlier {
+      return false
+    }
+
+    prediction = pattern.prediction(line, rest.cell, rest.system)
+    t = deviation(line, prediction, problem) / scatter.sqrt()
+    student.tail(t, spare_lines) < chance
   })
+}
+
+// How many standard errors a line lies from the problem's prediction, if the scatter is 1. It's
+// measured in sin²θ, because near 180° an angle's slope has no limit, and then there's no angle.
+fn deviation(line: Line, prediction: Prediction, problem: Problem) -> F64 {
+  measured = 0.5 * line.two_theta.to_radians()
+  nearest = prediction.sine_squared.clamp(0.0, 1.0).sqrt().asin()
+
+  // The line's own error is in degrees of 2θ. This converts it, midway between the two angles.
+  per_degree = 0.5 * (measured + nearest).sin() * (pi / 180.0)
+  variance = per_degree * per_degree / line.weight + problem.variance(prediction.slopes)
+  (measured.sin().powi(2) - prediction.sine_squared) / variance.sqrt()
 }

@@ -84,9 +84,7 @@ pub data Equation { line: Size, slopes: Row, residual: F64 }
 pub fn Pattern.equations(self, cell: Cell, system: System) -> List<Equation> {
   claim every equation in result { @has_fitted_line(equation.line) }
 
-  var parameters = Dual.variables([1.0; 6])
-  for i, parameter in parameters_of(cell) { parameters[i] *= parameter }
-  metric = metric_of(parameters, @wavelength)
+  metric = @dual_metric(cell)
   directions = system.directions()
 
   var equations = List<Equation>()
@@ -106,6 +104,20 @@ pub fn Pattern.equations(self, cell: Cell, system: System) -> List<Equation> {
   equations
 }
 
+// Where a cell puts a line, as sin²θ, with a slope for each of the system's directions. Unlike the
+// angle, that goes smoothly on past 1, where the line is out of reach.
+pub data Prediction { sine_squared: F64, slopes: Row }
+
+pub fn Pattern.prediction(self, line: Line, cell: Cell, system: System) -> Prediction {
+  sine_squared = @dual_metric(cell).sine_squared(line)
+  var slopes = [0.0; 6]
+  for i, direction in system.directions() {
+    slopes[i] = dot(sine_squared.d, parameters_of(direction))
+  }
+
+  Prediction { sine_squared: sine_squared.v, slopes }
+}
+
 fn parameters_of(cell: Cell) -> [F64; 6] {
   [cell.a, cell.b, cell.c, cell.alpha, cell.beta, cell.gamma]
 }
@@ -115,6 +127,13 @@ pub data Metric<T: Elementary> { hh: T, kk: T, ll: T, kl: T, lh: T, hk: T }
 
 pub fn Pattern.metric(self, cell: Cell) -> Metric<F64> {
   metric_of(parameters_of(cell), @wavelength)
+}
+
+// The metric, with its derivatives with respect to a relative change in each parameter.
+fn Pattern.dual_metric(self, cell: Cell) -> Metric<Dual<F64, 6>> {
+  var parameters = Dual.variables([1.0; 6])
+  for i, parameter in parameters_of(cell) { parameters[i] *= parameter }
+  metric_of(parameters, @wavelength)
 }
 
 fn metric_of<T: Elementary>(parameters: [T; 6], wavelength: F64) -> Metric<T> {
@@ -143,9 +162,11 @@ fn sine_of<T: Elementary>(degrees: T) -> T { (degrees * (pi / 180.0)).sin() }
 // Returns a line's angle in degrees, or none if its planes are too close together to diffract.
 // Exactly 0° and 180° are left out too, since the angle has no derivative there.
 pub fn Metric.two_theta(self, line: Line) -> T? {
-  (h, k, l) = (F64(line.h), F64(line.k), F64(line.l))
-  sine = (
-    @hh * (h * h) + @kk * (k * k) + @ll * (l * l) + @kl * (k * l) + @lh * (l * h) + @hk * (h * k)
-  ).sqrt()
+  sine = @sine_squared(line).sqrt()
   if 0.0 < sine.real() < 1.0 { sine.asin() * (360.0 / pi) } else { none }
+}
+
+fn Metric.sine_squared(self, line: Line) -> T {
+  (h, k, l) = (F64(line.h), F64(line.k), F64(line.l))
+  @hh * (h * h) + @kk * (k * k) + @ll * (l * l) + @kl * (k * l) + @lh * (l * h) + @hk * (h * k)
 }
