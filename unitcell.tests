@@ -121,6 +121,13 @@ test "the least and the greatest weight are allowed" {
   expect refine_with(Line { ..good_line, weight: each(1e-100, 1e100) }) succeeds
 }
 
+test "an angle so small that its misfit would vanish is refused" {
+  // The best cell is half the size of this one.
+  start = System.cubic.tie(cell_of(:cubic) * 1e120)
+  line = Line { h: 1, k: 0, l: 0, two_theta: 2.0 * (copper / start.a).to_degrees(), weight: 1e-100 }
+  expect refine(:cubic, start, copper, [line, line]) fails :bad_angle(0)
+}
+
 test "a bad wavelength or starting cell is refused" {
   cell = cell_of(:hexagonal)
   lines = exact_lines(cell)
