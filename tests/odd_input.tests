@@ -68,3 +68,24 @@ test "a rough start and misindexed lines still lead to the true cell" (seed: Int
     expect parameters(refined.cell)[i].is_near(parameter, parameter * 0.002)
   }
 }
+
+test "lines at angles of any size are either refused or give their own cell" (seed: Int) {
+  var rng = random.new(seed)
+  for _ in 0..50 {
+    a = F64(10).pow(1.0 + 170.0 * rng.float().powi(2))
+    weight = F64(10).pow(200.0 * rng.float() - 100.0)
+    lines = [1, 2, 3].map(h => {
+      two_theta = 2.0 * (F64(h) * copper / (2.0 * a)).asin().to_degrees()
+      Line { h, k: 0, l: 0, two_theta, weight }
+    })
+
+    start = System.cubic.tie(Cell { ..cell_of(:cubic), a: 2.0 * a })
+    refined = refine(:cubic, start, copper, lines) catch :bad_angle(at) {
+      expect lines[at].two_theta < 1e-20
+      continue
+    }
+
+    expect_sound(refined, lines)
+    expect refined.cell.a.is_near(a, a * 1e-10)
+  }
+}
