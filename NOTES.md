@@ -16,7 +16,7 @@
 
 ## Other rules
 - One bad line fails the whole call, even if its weight is 0. But a line of weight 0 may be out of reach.
-- A line's 2θ is strictly between 0° and 180°. Its weight is 0, or from 1e-100 to 1e100, so that the misfit can neither overflow nor vanish.
+- A line's 2θ is at least 1e-20°, and less than 180°. Its weight is 0, or from 1e-100 to 1e100. That's so that the misfit can neither overflow nor vanish.
 - A trial cell is reverted if its misfit is only equal, if it encloses no volume, or if a fitted line can't diffract in it.
 - The damping starts at 0.001. It's multiplied by 10 after a reverted step, and divided by 10 after an accepted one, down to 1e-24.
 - A fit that's stuck, or hasn't converged in 50 steps, tries one leap to the best cell, which it finds through the reciprocal metric. That's reported as a trial step with a damping of 1e-24, and the damping goes on from there. If the metric shows that no cell fits best, the fit ends.

@@ -9,6 +9,7 @@ import ./pattern { Line, Pattern }
 // Beyond these, a weighted square could overflow, or vanish and pass for a perfect fit.
 const least_weight = 1e-100
 const most_weight = 1e100
+const least_angle = 1e-20
 
 // A number here is a line's position in the caller's list, counting from 0.
 pub type Failure =
@@ -26,7 +27,7 @@ Failure is Shown {
   fn text(self) -> Text {
     match self {
       :zero_indices(line) => "lines[{line}] has the indices 0 0 0"
-      :bad_angle(line) => "lines[{line}] needs a two_theta between 0 and 180 degrees"
+      :bad_angle(line) => "lines[{line}] needs a two_theta between {least_angle} and 180 degrees"
       :bad_weight(line) =>
         "lines[{line}] needs a weight of 0, or from {least_weight} to {most_weight}"
       :bad_wavelength => "the wavelength has to be positive and finite"
@@ -50,7 +51,7 @@ pub fn checked_fit(system: System, start: Cell, wavelength: F64, lines: [Line]) 
 
   for position, line in lines {
     if line.h == 0 and line.k == 0 and line.l == 0 { fail :zero_indices(position) }
-    if not 0.0 < line.two_theta < 180.0 { fail :bad_angle(position) }
+    if not least_angle <= line.two_theta < 180.0 { fail :bad_angle(position) }
     if not (line.weight == 0.0 or least_weight <= line.weight <= most_weight) {
       fail :bad_weight(position)
     }

@@ -22,7 +22,7 @@ fn expect_sound(refined: Refinement, lines: [Line]) {
 test "any numbers at all" (system: System, cell: Cell, wavelength: F64, lines: List<Line>) {
   refined = refine(system, system.tie(cell), wavelength, lines) catch failure {
     if failure is :zero_indices(at) { expect lines[at] is Line { h: 0, k: 0, l: 0, .. } }
-    if failure is :bad_angle(at) { expect not 0.0 < lines[at].two_theta < 180.0 }
+    if failure is :bad_angle(at) { expect not 1e-20 <= lines[at].two_theta < 180.0 }
     return
   }
 
