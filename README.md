@@ -68,6 +68,7 @@ The search takes time in proportion to the square of the number of lines: about 
 - The system's ties hold exactly after every step, and in the refined cell.
 - The outliers are positions of lines that had a weight, each listed once, in order. There's at most one for every three lines beyond the number of free parameters, and none if `reject_outliers` is false.
 - A call with a line whose indices are all zero fails.
+- A line, a wavelength or a starting cell is refused only for a fault that it has, and the failure names the right line. That doesn't cover `:undetermined` or `:not_converged`.
 - Every call ends, no more than `max_steps` steps are reported, and no index or count goes out of range.
 
 The proofs stop short of the arithmetic. They take the formulas for angles and misfits, and each system's number of free parameters, as given. Nor do they say that any call succeeds, or that any line is rejected.

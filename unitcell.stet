@@ -58,8 +58,25 @@ pub fn refine(
   lines: [Line],
   options: Options = Options {},
 ) -> Refinement fails Failure {
+  spec given = pattern.Pattern { wavelength, lines: copy lines }
+
   claim terminates
   claim if lines.any(line => line.h == 0 and line.k == 0 and line.l == 0) { fails }
+
+  // Input is refused only for a fault that it has, and a refusal names the right line.
+  claim if fails :zero_indices(at) { lines.get(at) is some(Line { h: 0, k: 0, l: 0, .. }) }
+  claim if fails :bad_angle(at) { at < lines.size and not 1e-20 <= lines[at].two_theta < 180.0 }
+  claim if fails :bad_weight(at) {
+    at < lines.size and lines[at].weight != 0.0 and not 1e-100 <= lines[at].weight <= 1e100
+  }
+
+  claim if fails :bad_wavelength { not 0.0 < wavelength < F64.infinity() }
+  claim if fails :impossible_cell { not start.is_possible() }
+  claim if fails :broken_ties { not has_symmetry(start, system) }
+  claim if fails :out_of_reach(at) {
+    at < lines.size and lines[at].weight > 0.0 and given.residuals(start)[at] is none
+  }
+
   claim if succeeds {
     result.cell.is_possible() and has_symmetry(result.cell, system)
   }
@@ -78,7 +95,6 @@ pub fn refine(
   }
 
   // The misfit and the residuals are the refined cell's, and only the outliers were left out.
-  spec given = pattern.Pattern { wavelength, lines: copy lines }
   claim if succeeds {
     identical(some(result.misfit), given.without(result.outliers).misfit(result.cell))
   }
