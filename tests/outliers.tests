@@ -325,3 +325,13 @@ test "at any angle, a line is judged by how much it adds to the misfit" (seed: I
     if t > 11.5 { expect outliers == [4] }
   }
 }
+
+test "a bad line is found from the starting cell, if the fit that keeps it runs off" {
+  truth = cell_of(:tetragonal)
+  bad = Line { h: 2, k: 0, l: 0, two_theta: 80.0, weight: 100.0 }
+  lines = [bad] + [(3, 2, 1), (3, 2, 2), (2, 0, 1), (2, 2, 2), (3, 1, 2)].map(
+    ((h, k, l)) => exact_line(truth, h, k, l)
+  )
+  expect refine(:tetragonal, truth, copper, lines, keep_all) fails :not_converged
+  expect refine(:tetragonal, truth, copper, lines).outliers == [0]
+}
