@@ -130,7 +130,8 @@ fn those_that_disagree(suspects: [Size], pattern: Pattern, rest: Fit) -> List<Si
   claim are_fitted_once(result, pattern) and result.size <= suspects.size
 
   spare_lines = rest.spare_lines()
-  if spare_lines < 1 or not has_converged(rest) { return [] }
+  if spare_lines < 1 { panic("only a third of the spare lines are set aside") }
+  if not has_converged(rest) { return [] }
 
   problem = linearize(rest).problem
   metric = pattern.metric(rest.cell)

@@ -43,7 +43,7 @@ fn is_minimum(metric: Metric<F64>, lines: [Line], system: System) -> Bool {
 
 // Takes as much of Newton's step as lowers the misfit, or returns none if none of it does.
 fn improved(metric: Metric<F64>, lines: [Line], system: System) -> Metric<F64>? {
-  misfit = try misfit_of(metric, lines)
+  misfit = misfit_of(metric, lines) else panic("the search only moves to metrics with a misfit")
   var step = newton_step(metric, lines, system)
   for _ in 0..most_halvings {
     next = moved(metric, step)
