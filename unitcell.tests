@@ -106,7 +106,7 @@ test "a line whose indices are all zero is refused, even with no weight" {
 }
 
 test "a line with a bad angle or weight, or that can't diffract, is refused" {
-  for two_theta in [0.0, -11.0, 180.0, F64.nan(), F64.infinity()] {
+  for two_theta in [0.0, 0.9e-20, -11.0, 180.0, F64.nan(), F64.infinity()] {
     expect refine_with(Line { ..good_line, two_theta }) fails :bad_angle(1)
   }
 

@@ -307,6 +307,12 @@ test "a bad line is rejected, though the others put it near 180°, where any ang
   expect refine(:cubic, cell_of(:cubic), 8.0, lines).outliers == [4]
 }
 
+test "a faint line that's read at almost 180° is allowed its own large error" {
+  // The others put it at 173.7°, and its weight allows it an error of 2.6°.
+  lines = readings_around(59.9) + [Line { h: 2, k: 0, l: 0, two_theta: 179.9, weight: 1e-4 }]
+  expect refine(:cubic, cell_of(:cubic), 8.0, lines).outliers.is_empty()
+}
+
 // Student's t is also the root of what the line adds to the misfit, over the others' scatter. That
 // needs no slopes, and holds at any angle. The limit for these five lines is 10.215.
 test "at any angle, a line is judged by how much it adds to the misfit" (seed: Int) {
