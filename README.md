@@ -54,10 +54,15 @@ Otherwise it fails with a `unitcell.Failure`, which prints as a sentence:
 - `:zero_indices(i)`, `:bad_angle(i)` or `:bad_weight(i)` for a bad line, and `:out_of_reach(i)` for one that can't diffract in the starting cell.
 - `:bad_wavelength`, `:impossible_cell` or `:broken_ties`.
 - `:undetermined` if the lines don't fix every free parameter, as when they're all h k 0.
-- `:not_converged` if no cell fits best, as when the lines would need an infinite length, or if the fit ran out of steps. If the weights differ by a factor of about 1e8 or more, rounding can also hide a best cell that exists.
+- `:not_converged` if no cell fits best, as when the lines would need an infinite length, or if the fit ran out of steps. Rounding can also hide a best cell that exists, if the weights differ by a factor of about 1e8 or more, or if a heavy, misindexed line that's kept makes that cell all but flat.
 
 ## Outliers
-A line is rejected if it lies too far from where a fit of the others predicts it, by Student's t. One or two good patterns in a hundred lose a line by chance. At most one line is rejected for every three beyond the number of free parameters. If more than that are bad they can all be missed, so look at the residuals too. And bad lines that agree with one another, and outweigh all the rest, can be kept in place of a good one.
+A line is rejected if it lies too far from where a fit of the others predicts it, by Student's t. One or two good patterns in a hundred lose a line by chance, and now and then several. At most one line is rejected for every three beyond the number of free parameters.
+
+Bad lines can be missed, so look at the residuals too:
+- If more are bad than may be rejected, they can all be missed. With just that many, in a pattern of 7 to 21 lines, some are missed up to one time in ten.
+- Bad lines that agree with one another, and together outweigh the rest, can be kept, even in place of a good one.
+- If only two lines fix a parameter and they disagree, both are kept. If one is so far out that no cell could explain it, other bad lines can be missed too.
 
 The search takes time in proportion to the square of the number of lines: about 10 ms for 100 triclinic lines, a second for 1,000 and over a minute for 10,000. With `reject_outliers: false`, 10,000 take about 20 ms.
 
@@ -81,6 +86,6 @@ The proofs stop short of the arithmetic. They take the formulas for angles and m
 - Angles, misfits and derivatives agree with a separate model that builds the cell from vectors.
 - Good input succeeds and reaches the minimum in all seven systems, even for a nearly flat cell, a rough start or a line with a huge weight.
 - The errors match textbook cases, and the spread of simulated refinements.
-- Which lines are rejected, including the level of the t test, and that a good line which was set aside is judged anew.
+- Which lines are rejected, including the level of the t test, that a good line which was set aside is judged anew, and that a very heavy line or one near 180° is judged like any other.
 - A lower `max_steps` gives the same answer or fails.
-- The damping's schedule and limits, and the other failures.
+- The damping's schedule and limits, that other bad input is refused, and when a call fails with `:undetermined` or `:not_converged`.
