@@ -308,8 +308,8 @@ test "a bad line is rejected, though the others put it near 180°, where any ang
 }
 
 test "a faint line that's read at almost 180° is allowed its own large error" {
-  // The others put it at 173.7°, and its weight allows it an error of 2.6°.
-  lines = readings_around(59.9) + [Line { h: 2, k: 0, l: 0, two_theta: 179.9, weight: 1e-4 }]
+  // The others put it at 171.1°, and its weight allows it an error of 2.6°.
+  lines = readings_around(59.8) + [Line { h: 2, k: 0, l: 0, two_theta: 179.9, weight: 1e-4 }]
   expect refine(:cubic, cell_of(:cubic), 8.0, lines).outliers.is_empty()
 }
 
