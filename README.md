@@ -76,7 +76,7 @@ The search takes time in proportion to the square of the number of lines: about 
 - A line, a wavelength or a starting cell is refused only for a fault that it has, and the failure names the right line. That doesn't cover `:undetermined` or `:not_converged`.
 - Every call ends, no more than `max_steps` steps are reported, and no index or count goes out of range.
 
-The proofs stop short of the arithmetic. They take the formulas for angles and misfits, and each system's number of free parameters, as given. Nor do they say that any call succeeds, or that any line is rejected.
+The proofs stop short of the arithmetic. They take the formulas for angles and misfits, the test of whether a cell encloses a volume, and each system's number of free parameters, as given. Nor do they say that any call succeeds, or that any line is rejected.
 
 ## What's checked at run time
 - A cell is returned only if the lines fix it, and no further step could gain more than the misfit's rounding. That's checked on every call, and the check itself is only tested.
