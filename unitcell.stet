@@ -14,6 +14,7 @@ import ./src/marquardt
 import ./src/outliers as screening
 import ./src/pattern
 import ./src/reciprocal
+import ./src/volume as volumes
 
 pub type Cell = cells.Cell
 pub type System = cells.System
@@ -47,7 +48,13 @@ pub data Refinement {
   starting_misfit: F64,
   // The trial steps that led from the starting cell to the refined one.
   steps: List<Step>,
+  // The standard error of `volume()`, which allows for the ties and for every correlation. It's
+  // none if `errors` is.
+  volume_error: F64? = none,
 }
+
+// The refined cell's volume, in the cube of the wavelength's unit.
+pub fn Refinement.volume(self) -> F64 { volumes.volume(@cell) }
 
 // Finds the cell that best fits the lines. `start` has to have the system's ties already, and its
 // lengths are in the same unit as the wavelength.
@@ -140,18 +147,22 @@ pub fn refine(
   fit = screening.fit_without(unrefined, outliers, options.max_steps)
   if not marquardt.has_converged(fit) { fail :not_converged }
 
+  errors = standard_errors(fit)
   Refinement {
     cell: fit.cell,
-    errors: standard_errors(fit),
+    errors: errors?.cell,
     residuals: unrefined.pattern.residuals(fit.cell),
     outliers,
     misfit: fit.misfit,
     starting_misfit: fit.starting_misfit,
     steps: fit.steps,
+    volume_error: errors?.volume,
   }
 }
 
-fn standard_errors(fit: Fit) -> Cell? {
+type Errors { cell: Cell, volume: F64 }
+
+fn standard_errors(fit: Fit) -> Errors? {
   spare_lines = fit.spare_lines()
   if spare_lines <= 0 { return none }
 
@@ -163,5 +174,9 @@ fn standard_errors(fit: Fit) -> Cell? {
     relative[i] = (problem.variance(parameter) * fit.misfit / F64(spare_lines)).sqrt()
   }
 
-  fit.cell * fit.system.spread(relative)
+  volume_variance = problem.variance(volumes.relative_slopes(fit.cell, fit.system))
+  Errors {
+    cell: fit.cell * fit.system.spread(relative),
+    volume: volumes.volume(fit.cell) * (volume_variance * fit.misfit / F64(spare_lines)).sqrt(),
+  }
 }

@@ -1,6 +1,6 @@
 import ./src/samples {
-  cell_of, copper, exact_line, exact_lines, is_near, model_angle, model_misfit, noisy_lines,
-  parameters,
+  cell_of, copper, exact_line, exact_lines, is_near, model_angle, model_misfit, model_volume,
+  noisy_lines, parameters,
 }
 
 test "what's reported belongs to the refined cell" (seed: Int, system: System) {
@@ -11,6 +11,7 @@ test "what's reported belongs to the refined cell" (seed: Int, system: System) {
     List.filled_by(lines.size, i => i).filter(i => not refined.outliers.has(i)).map(i => lines[i])
   expect refined.misfit.is_near(model_misfit(refined.cell, kept), 1e-12)
   expect refined.starting_misfit.is_near(model_misfit(start, kept), 1e-9)
+  expect refined.volume().is_near(model_volume(refined.cell), 1e-10)
   expect refined.residuals.size == lines.size
   for position, line in lines {
     expected = line.two_theta - model_angle(refined.cell, line.h, line.k, line.l)
@@ -46,17 +47,22 @@ test "the estimated errors match how far refined cells really stray" {
   system = each(System.all)
   truth = cell_of(system)
   var strayed = truth * 0.0, estimated = truth * 0.0
+  var volume_strayed = 0.0, volume_estimated = 0.0
   for seed in 0..400 {
     refined = refine(system, truth, copper, noisy_lines(truth, seed))
     errors = refined.errors else panic("there are lines to spare")
     strayed += (refined.cell - truth) * (refined.cell - truth)
     estimated += errors * errors
+    volume_strayed += (refined.volume() - model_volume(truth)).powi(2)
+    volume_estimated += (refined.volume_error else panic("the cell has errors")).powi(2)
   }
 
   // 400 runs measure a standard deviation to about 3.5%.
   for i, variance in parameters(estimated) {
     expect parameters(strayed)[i].sqrt().is_near(variance.sqrt(), 0.12 * variance.sqrt())
   }
+
+  expect (volume_strayed / volume_estimated).sqrt().is_near(1.0, 0.12)
 }
 
 test "the unit of length and the scale of the weights make no difference" {
@@ -80,6 +86,7 @@ test "with no line to spare, there's a cell and no errors" {
   lines = [exact_line(truth, 1, 1, 0), exact_line(truth, 0, 0, 2)]
   refined = refine(:hexagonal, Cell { ..truth, c: 7.0 }, copper, lines)
   expect is_near(refined.cell, truth, 1e-10) and refined.errors is none
+  expect refined.volume().is_near(model_volume(truth), 1e-8) and refined.volume_error is none
 }
 
 test "a line of weight 0 gets a residual if it can, and changes nothing" {

@@ -110,15 +110,22 @@ pub data Prediction { sine_squared: F64, slopes: Row }
 
 pub fn Pattern.prediction(self, line: Line, cell: Cell, system: System) -> Prediction {
   sine_squared = @dual_metric(cell).sine_squared(line)
-  var slopes = [0.0; 6]
-  for i, direction in system.directions() {
-    slopes[i] = dot(sine_squared.d, parameters_of(direction))
+  Prediction {
+    sine_squared: sine_squared.v,
+    slopes: slopes_along(system.directions(), sine_squared),
   }
-
-  Prediction { sine_squared: sine_squared.v, slopes }
 }
 
-fn parameters_of(cell: Cell) -> [F64; 6] {
+// Turns a slope for each of the cell's six parameters into one for each of a system's directions.
+pub fn slopes_along(directions: [Cell], quantity: Dual<F64, 6>) -> Row {
+  require directions.size <= 6
+
+  var slopes = [0.0; 6]
+  for i, direction in directions { slopes[i] = dot(quantity.d, parameters_of(direction)) }
+  slopes
+}
+
+pub fn parameters_of(cell: Cell) -> [F64; 6] {
   [cell.a, cell.b, cell.c, cell.alpha, cell.beta, cell.gamma]
 }
 
@@ -157,7 +164,7 @@ fn metric_of<T: Elementary>(parameters: [T; 6], wavelength: F64) -> Metric<T> {
   }
 }
 
-fn sine_of<T: Elementary>(degrees: T) -> T { (degrees * (pi / 180.0)).sin() }
+pub fn sine_of<T: Elementary>(degrees: T) -> T { (degrees * (pi / 180.0)).sin() }
 
 // Returns a line's angle in degrees, or none if its planes are too close together to diffract.
 // Exactly 0° and 180° are left out too, since the angle has no derivative there.

@@ -30,6 +30,13 @@ pub fn model_angle(cell: Cell, h: Int, k: Int, l: Int) -> F64 {
   2.0 * (copper / (2.0 * spacing)).asin().to_degrees()
 }
 
+// The textbook's formula, in cosines.
+pub fn model_volume(cell: Cell) -> F64 {
+  (x, y, z) =
+    (cell.alpha.to_radians().cos(), cell.beta.to_radians().cos(), cell.gamma.to_radians().cos())
+  cell.a * cell.b * cell.c * (1.0 - x * x - y * y - z * z + 2.0 * x * y * z).sqrt()
+}
+
 data Arrow { x: F64, y: F64, z: F64 }
 Arrow is vector
 
