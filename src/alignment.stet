@@ -1,0 +1,94 @@
+// How far the diffractometer is out of alignment, and what that does to a line's angle.
+
+must only panic explicitly
+
+import math { pi }
+import ./cell { is_length }
+
+const most_offset = 10.0
+
+// The zero offset, in degrees of 2θ, and how far the specimen is too high, in the radius's unit.
+// The same two numbers also serve for a step, and for estimated errors.
+pub data Corrections { offset: F64 = 0.0, height: F64 = 0.0 }
+
+// What a fit is to do with one correction.
+pub type Setting = held(F64)
+
+pub fn Setting.value(self) -> F64 {
+  match self {
+    :held(value) => value
+  }
+}
+
+// These aren't cases of `Failure`, where they'd break a caller's match that names every case.
+pub type BadAlignment = bad_offset | bad_radius | bad_height
+
+BadAlignment is Shown {
+  fn text(self) -> Text {
+    match self {
+      :bad_offset => "the zero offset has to be from -{most_offset} to {most_offset} degrees"
+      :bad_radius => "the goniometer's radius has to be positive and finite, and a height needs one"
+      :bad_height => "the specimen's height can't be more than a tenth of the radius, either way"
+    }
+  }
+}
+
+// The corrections that a caller asks for. One that's left out is held at 0.
+pub type Alignment {
+  pub readonly offset: Setting = :held(0.0),
+  pub readonly height: Setting = :held(0.0),
+  // While the height is 0, any radius will do.
+  pub readonly radius: F64 = 1.0,
+}
+
+pub const aligned = Alignment {}
+
+pub fn Alignment.new(
+  offset: Setting? = none,
+  height: Setting? = none,
+  radius: F64? = none,
+) -> Alignment fails BadAlignment {
+  alignment = Alignment {
+    offset: offset else aligned.offset,
+    height: height else aligned.height,
+    radius: radius else aligned.radius,
+  }
+
+  if not alignment.offset.value().abs() <= most_offset { fail :bad_offset }
+  if not is_length(alignment.radius) or (height is not none and radius is none) { fail :bad_radius }
+  if not alignment.height.value().abs() <= alignment.radius / 10.0 { fail :bad_height }
+  alignment
+}
+
+// The corrections that a fit starts from.
+pub fn Alignment.given(self) -> Corrections {
+  Corrections { offset: @offset.value(), height: @height.value() }
+}
+
+// The corrections in degrees. They move a line from its Bragg 2θ by offset + lift × cos θ.
+pub data Shift { offset: F64, lift: F64 }
+
+pub fn Alignment.shift(self, corrections: Corrections) -> Shift {
+  Shift { offset: corrections.offset, lift: corrections.height / @radius * (360.0 / pi) }
+}
+
+// Returns a measured 2θ less the shift of a line that has this Bragg 2θ.
+pub fn Shift.removed_from(self, measured: F64, bragg: F64) -> F64 {
+  if @lift == 0.0 { return measured - @offset }
+  measured - @offset - @lift * theta_of(bragg).cos()
+}
+
+// Returns a measured 2θ less the calculated one. The shift comes off first, since a small Bragg
+// angle would be lost in rounding if it were added to a large shift.
+pub fn Shift.residual(self, measured: F64, bragg: F64) -> F64 {
+  @removed_from(measured, bragg) - bragg
+}
+
+// How far the calculated angle moves for each degree that the Bragg 2θ does.
+pub fn Shift.stretch(self, bragg: F64) -> F64 {
+  if @lift == 0.0 { return 1.0 }
+  1.0 - @lift * theta_of(bragg).sin() * (pi / 360.0)
+}
+
+// Converts 2θ in degrees to θ in radians.
+fn theta_of(two_theta: F64) -> F64 { two_theta * (pi / 360.0) }
