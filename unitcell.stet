@@ -7,6 +7,7 @@ pub module
 
 must only panic explicitly
 
+import ./src/alignment as alignments
 import ./src/cell as cells { has_symmetry }
 import ./src/fit as fits { Fit, is_descent, state_after }
 import ./src/input
@@ -22,6 +23,10 @@ pub type Line = pattern.Line
 pub type Step = fits.Step
 pub type Outcome = fits.Outcome
 pub type Failure = input.Failure
+pub type Alignment = alignments.Alignment
+pub type Setting = alignments.Setting
+pub type BadAlignment = alignments.BadAlignment
+pub type Corrections = alignments.Corrections
 
 pub data Options {
   // The most trial steps that the fit to the kept lines may take, whether they're accepted or
@@ -36,8 +41,8 @@ pub data Refinement {
   // Each parameter's standard error, scaled by the scatter of the lines. A fixed angle's is 0. It's
   // none if there were only as many lines as free parameters, which leaves no scatter to go by.
   errors: Cell?,
-  // Each line's measured 2θ less its calculated one, in degrees. It's none only for a line that
-  // took no part in the fit, and can't diffract in the refined cell.
+  // Each line's measured 2θ less its calculated one, which includes the corrections, in degrees.
+  // It's none only for a line that took no part in the fit, and can't diffract in the refined cell.
   residuals: List<F64?>,
   // The positions of the lines that were rejected, in order. All else here is just what it would
   // have been if they'd had a weight of 0, and no outliers had been looked for.
@@ -51,21 +56,26 @@ pub data Refinement {
   // The standard error of `volume()`, which allows for the ties and for every correlation. It's
   // none if `errors` is.
   volume_error: F64? = none,
+  // The zero offset and the specimen's height, and their standard errors. One that wasn't refined
+  // has an error of 0. The errors are none if `errors` is.
+  corrections: Corrections = Corrections {},
+  correction_errors: Corrections? = none,
 }
 
 // The refined cell's volume, in the cube of the wavelength's unit.
 pub fn Refinement.volume(self) -> F64 { volumes.volume(@cell) }
 
 // Finds the cell that best fits the lines. `start` has to have the system's ties already, and its
-// lengths are in the same unit as the wavelength.
+// lengths are in the same unit as the wavelength. `alignment` says which corrections to make.
 pub fn refine(
   system: System,
   start: Cell,
   wavelength: F64,
   lines: [Line],
   options: Options = Options {},
+  alignment: Alignment = alignments.aligned,
 ) -> Refinement fails Failure {
-  spec given = pattern.Pattern { wavelength, lines: copy lines }
+  spec given = pattern.Pattern { wavelength, lines: copy lines, alignment }
 
   claim terminates
   claim if lines.any(line => line.h == 0 and line.k == 0 and line.l == 0) { fails }
@@ -81,7 +91,9 @@ pub fn refine(
   claim if fails :impossible_cell { not start.is_possible() }
   claim if fails :broken_ties { not has_symmetry(start, system) }
   claim if fails :out_of_reach(at) {
-    at < lines.size and lines[at].weight > 0.0 and given.residuals(start)[at] is none
+    at < lines.size
+      and lines[at].weight > 0.0
+      and given.residuals(start, alignment.given())[at] is none
   }
 
   claim if succeeds {
@@ -93,35 +105,54 @@ pub fn refine(
   }
 
   claim if succeeds { result.steps.size <= options.max_steps }
-  claim if succeeds { is_descent(start, result.starting_misfit, result.steps) }
+  claim if succeeds {
+    is_descent((start, alignment.given(), result.starting_misfit), result.steps)
+  }
+
   claim if succeeds {
     identical(
-      (result.cell, result.misfit),
-      state_after(start, result.starting_misfit, result.steps, result.steps.size),
+      (result.cell, result.corrections, result.misfit),
+      state_after(
+        (start, alignment.given(), result.starting_misfit),
+        result.steps,
+        result.steps.size,
+      ),
     )
   }
 
   // The misfit and the residuals are the refined cell's, and only the outliers were left out.
   claim if succeeds {
-    identical(some(result.misfit), given.without(result.outliers).misfit(result.cell))
+    identical(
+      some(result.misfit),
+      given.without(result.outliers).misfit(result.cell, result.corrections),
+    )
   }
 
-  claim if succeeds { identical(result.residuals, given.residuals(result.cell)) }
+  claim if succeeds {
+    identical(result.residuals, given.residuals(result.cell, result.corrections))
+  }
 
   // So are the starting misfit and each step's, over those same lines.
   claim if succeeds {
-    identical(some(result.starting_misfit), given.without(result.outliers).misfit(start))
+    identical(
+      some(result.starting_misfit),
+      given.without(result.outliers).misfit(start, alignment.given()),
+    )
   }
 
   claim if succeeds {
     every step in result.steps {
-      identical(some(step.misfit), given.without(result.outliers).misfit(step.cell))
+      identical(
+        some(step.misfit),
+        given.without(result.outliers).misfit(step.cell, step.corrections),
+      )
     }
   }
 
   // The cell that comes back never fits the kept lines worse than the one that went in.
   claim if succeeds {
-    given.without(result.outliers).misfit(start) is some(before) and 0.0 <= result.misfit <= before
+    given.without(result.outliers).misfit(start, alignment.given()) is some(before)
+      and 0.0 <= result.misfit <= before
   }
 
   // The outliers are lines that had a weight. Each is listed once, in order, and there's at most
@@ -138,7 +169,7 @@ pub fn refine(
   claim if succeeds { 3 * result.outliers.size <= max(spare_lines, 0) }
   claim if succeeds and not options.reject_outliers { result.outliers.is_empty() }
 
-  unrefined = input.checked_fit(system, start, wavelength, lines)
+  unrefined = input.checked_fit(system, start, wavelength, lines, alignment)
   if not reciprocal.can_determine(lines, system) { fail :undetermined }
   if not marquardt.linearize(unrefined).problem.is_determined() { fail :undetermined }
 
@@ -151,16 +182,18 @@ pub fn refine(
   Refinement {
     cell: fit.cell,
     errors: errors?.cell,
-    residuals: unrefined.pattern.residuals(fit.cell),
+    residuals: unrefined.pattern.residuals(fit.cell, fit.corrections),
     outliers,
     misfit: fit.misfit,
     starting_misfit: fit.starting_misfit,
     steps: fit.steps,
     volume_error: errors?.volume,
+    corrections: fit.corrections,
+    correction_errors: errors?.corrections,
   }
 }
 
-type Errors { cell: Cell, volume: F64 }
+type Errors { cell: Cell, corrections: Corrections, volume: F64 }
 
 fn standard_errors(fit: Fit) -> Errors? {
   spare_lines = fit.spare_lines()
@@ -177,6 +210,7 @@ fn standard_errors(fit: Fit) -> Errors? {
   volume_variance = problem.variance(volumes.relative_slopes(fit.cell, fit.system))
   Errors {
     cell: fit.cell * fit.system.spread(relative),
+    corrections: Corrections {},
     volume: volumes.volume(fit.cell) * (volume_variance * fit.misfit / F64(spare_lines)).sqrt(),
   }
 }

@@ -66,26 +66,26 @@ pub fn Alignment.given(self) -> Corrections {
 }
 
 // The corrections in degrees. They move a line from its Bragg 2θ by offset + lift × cos θ.
-pub data Shift { offset: F64, lift: F64 }
+internal data Shift { offset: F64, lift: F64 }
 
-pub fn Alignment.shift(self, corrections: Corrections) -> Shift {
+internal fn Alignment.shift(self, corrections: Corrections) -> Shift {
   Shift { offset: corrections.offset, lift: corrections.height / @radius * (360.0 / pi) }
 }
 
 // Returns a measured 2θ less the shift of a line that has this Bragg 2θ.
-pub fn Shift.removed_from(self, measured: F64, bragg: F64) -> F64 {
+internal fn Shift.removed_from(self, measured: F64, bragg: F64) -> F64 {
   if @lift == 0.0 { return measured - @offset }
   measured - @offset - @lift * theta_of(bragg).cos()
 }
 
 // Returns a measured 2θ less the calculated one. The shift comes off first, since a small Bragg
 // angle would be lost in rounding if it were added to a large shift.
-pub fn Shift.residual(self, measured: F64, bragg: F64) -> F64 {
+internal fn Shift.residual(self, measured: F64, bragg: F64) -> F64 {
   @removed_from(measured, bragg) - bragg
 }
 
 // How far the calculated angle moves for each degree that the Bragg 2θ does.
-pub fn Shift.stretch(self, bragg: F64) -> F64 {
+internal fn Shift.stretch(self, bragg: F64) -> F64 {
   if @lift == 0.0 { return 1.0 }
   1.0 - @lift * theta_of(bragg).sin() * (pi / 360.0)
 }

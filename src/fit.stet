@@ -2,6 +2,7 @@
 
 must only panic explicitly
 
+import ./alignment { Corrections }
 import ./cell { Cell, System, has_symmetry }
 import ./pattern { Pattern, are_finite }
 
@@ -13,8 +14,15 @@ const least_damping = 1e-24
 
 pub type Outcome = accepted | reverted
 
-// A finished trial step: the damping that it used, and the cell and misfit that it left behind.
-pub data Step { outcome: Outcome, damping: F64, cell: Cell, misfit: F64 }
+// A finished trial step: the damping that it used, and the cell, corrections and misfit that it
+// left.
+pub data Step {
+  outcome: Outcome,
+  damping: F64,
+  cell: Cell,
+  misfit: F64,
+  corrections: Corrections = Corrections {},
+}
 
 // A Fit can't be copied, and a Trial holds it until the trial is finished. So no second trial can
 // begin before then.
@@ -24,30 +32,36 @@ pub unique type Fit {
   pub readonly start: Cell,
   pub readonly starting_misfit: F64,
   pub readonly cell: Cell,
+  pub readonly corrections: Corrections,
   pub readonly misfit: F64,
   pub readonly damping: F64 = first_damping,
   pub readonly steps: List<Step> = [],
 }
   claim @start.is_possible() and has_symmetry(@start, @system)
   claim @cell.is_possible() and has_symmetry(@cell, @system)
-  claim identical(@pattern.misfit(@cell), some(@misfit))
+  claim identical(@pattern.misfit(@cell, @corrections), some(@misfit))
   claim every step in @steps { has_symmetry(step.cell, @system) }
-  claim identical(@pattern.misfit(@start), some(@starting_misfit))
+  claim identical(@pattern.misfit(@start, @pattern.alignment.given()), some(@starting_misfit))
   claim are_finite(@pattern.lines)
   claim 0.0 <= @misfit <= @starting_misfit
   claim every step in @steps {
-    step.cell.is_possible() and identical(@pattern.misfit(step.cell), some(step.misfit))
+    step.cell.is_possible()
+      and identical(@pattern.misfit(step.cell, step.corrections), some(step.misfit))
   }
-  claim is_descent(@start, @starting_misfit, @steps)
-  claim identical((@cell, @misfit), state_after(@start, @starting_misfit, @steps, @steps.size))
+  claim is_descent((@start, @pattern.alignment.given(), @starting_misfit), @steps)
+  claim identical(
+    (@cell, @corrections, @misfit),
+    state_after((@start, @pattern.alignment.given(), @starting_misfit), @steps, @steps.size),
+  )
 
 // Returns none if the starting cell gives a fitted line no angle.
 pub fn Fit.new(system: System, start: Cell, take pattern: Pattern) -> Fit? {
   proved require start.is_possible() and has_symmetry(start, system)
   proved require are_finite(pattern.lines)
 
-  misfit = try pattern.misfit(start)
-  Fit { system, pattern, start, starting_misfit: misfit, cell: start, misfit }
+  corrections = pattern.alignment.given()
+  misfit = try pattern.misfit(start, corrections)
+  Fit { system, pattern, start, starting_misfit: misfit, cell: start, corrections, misfit }
 }
 
 // Returns a new fit at the starting cell, in which the lines at these positions have no weight.
@@ -62,11 +76,11 @@ pub fn Fit.spare_lines(self) -> Int {
 }
 
 // A cell on trial. It has no misfit if it's impossible, or gives a fitted line no angle.
-pub unique type Trial { fit: Fit, cell: Cell, misfit: F64? } must finish
+pub unique type Trial { fit: Fit, cell: Cell, corrections: Corrections, misfit: F64? } must finish
   claim if @misfit is not none {
     @cell.is_possible()
       and has_symmetry(@cell, @fit.system)
-      and identical(@fit.pattern.misfit(@cell), @misfit)
+      and identical(@fit.pattern.misfit(@cell, @corrections), @misfit)
   }
 
 // Tries the cell whose parameters are each larger by their own fraction in `change`.
@@ -85,8 +99,9 @@ pub fn Fit.begin_leap(take self, proposed: Cell) -> Trial {
 
 fn trial_of(take fit: Fit, proposed: Cell) -> Trial {
   cell = fit.system.tie(proposed)
-  misfit = if cell.is_possible() { fit.pattern.misfit(cell) } else { none }
-  Trial { fit, cell, misfit }
+  corrections = fit.corrections
+  misfit = if cell.is_possible() { fit.pattern.misfit(cell, corrections) } else { none }
+  Trial { fit, cell, corrections, misfit }
 }
 
 pub fn Trial.is_better(self) -> Bool { @misfit is some(misfit) and misfit < @fit.misfit }
@@ -94,12 +109,14 @@ pub fn Trial.is_better(self) -> Bool { @misfit is some(misfit) and misfit < @fit
 pub fn Trial.accept(take self) -> Fit {
   proved require @is_better()
   claim result.misfit < old @fit.misfit and identical(result.cell, old @cell)
+  claim identical(result.corrections, old @corrections)
 
-  Trial { fit, cell, misfit: tried } = take self
+  Trial { fit, cell, corrections, misfit: tried } = take self
   misfit = tried else panic("a better trial has a misfit")
   var next = take fit
-  next.steps.push(Step { outcome: :accepted, damping: next.damping, cell, misfit })
+  next.steps.push(Step { outcome: :accepted, damping: next.damping, cell, misfit, corrections })
   next.cell = cell
+  next.corrections = corrections
   next.misfit = misfit
   next.damping = max(next.damping / damping_factor, least_damping)
   next
@@ -107,6 +124,7 @@ pub fn Trial.accept(take self) -> Fit {
 
 pub fn Trial.revert(take self) -> Fit {
   claim identical(result.cell, old @fit.cell) and identical(result.misfit, old @fit.misfit)
+  claim identical(result.corrections, old @fit.corrections)
 
   Trial { fit, .. } = take self
   var next = take fit
@@ -115,36 +133,33 @@ pub fn Trial.revert(take self) -> Fit {
     damping: next.damping,
     cell: next.cell,
     misfit: next.misfit,
+    corrections: next.corrections,
   })
 
   next.damping *= damping_factor
   next
 }
 
+// Where a fit stands: its cell, its corrections and their misfit.
+pub type State = (Cell, Corrections, F64)
+
 // Whether each accepted step lowered the misfit, and each reverted one changed nothing.
-pub spec fn is_descent(start: Cell, starting_misfit: F64, steps: [Step]) -> Bool {
-  every position, step in steps {
-    follows(step, state_after(start, starting_misfit, steps, position))
-  }
+pub spec fn is_descent(start: State, steps: [Step]) -> Bool {
+  every position, step in steps { follows(step, state_after(start, steps, position)) }
 }
 
-spec fn follows(step: Step, before: (Cell, F64)) -> Bool {
+spec fn follows(step: Step, before: State) -> Bool {
   match step.outcome {
-    :accepted => step.misfit < before.1
-    :reverted => identical((step.cell, step.misfit), before)
+    :accepted => step.misfit < before.2
+    :reverted => identical((step.cell, step.corrections, step.misfit), before)
   }
 }
 
-// The cell and its misfit after the first `count` steps.
-pub spec fn state_after(
-  start: Cell,
-  starting_misfit: F64,
-  steps: [Step],
-  count: Int,
-) -> (Cell, F64) {
+// Where a fit stands after the first `count` steps.
+pub spec fn state_after(start: State, steps: [Step], count: Int) -> State {
   if steps.get(count - 1) is some(step) {
-    (step.cell, step.misfit)
+    (step.cell, step.corrections, step.misfit)
   } else {
-    (start, starting_misfit)
+    start
   }
 }

@@ -2,6 +2,7 @@
 
 must only panic explicitly
 
+import ./alignment { Alignment }
 import ./cell { Cell, System, has_symmetry, is_length }
 import ./fit { Fit }
 import ./pattern { Line, Pattern }
@@ -41,12 +42,17 @@ Failure is Shown {
   }
 }
 
-pub fn checked_fit(system: System, start: Cell, wavelength: F64, lines: [Line]) -> Fit
-    fails Failure {
+pub fn checked_fit(
+  system: System,
+  start: Cell,
+  wavelength: F64,
+  lines: [Line],
+  alignment: Alignment,
+) -> Fit fails Failure {
   claim if lines.any(line => line.h == 0 and line.k == 0 and line.l == 0) { fails }
   claim if succeeds { result.system == system and identical(result.start, start) }
   claim if succeeds {
-    identical(result.pattern, Pattern { wavelength, lines: copy lines })
+    identical(result.pattern, Pattern { wavelength, lines: copy lines, alignment })
   }
 
   for position, line in lines {
@@ -63,8 +69,8 @@ pub fn checked_fit(system: System, start: Cell, wavelength: F64, lines: [Line]) 
   // Tying it here would hide a wrong choice of system, or of a monoclinic cell's unique axis.
   if system.tie(start) != start { fail :broken_ties }
 
-  pattern = Pattern { wavelength, lines: copy lines }
-  for position, residual in pattern.residuals(start) {
+  pattern = Pattern { wavelength, lines: copy lines, alignment }
+  for position, residual in pattern.residuals(start, alignment.given()) {
     if residual is none and lines[position].is_fitted() { fail :out_of_reach(position) }
   }
 

@@ -73,7 +73,7 @@ pub fn has_converged(fit: Fit) -> Bool {
 pub data Linearized { equations: List<Equation>, problem: Problem }
 
 pub fn linearize(fit: Fit) -> Linearized {
-  equations = fit.pattern.equations(fit.cell, fit.system)
+  equations = fit.pattern.equations(fit.cell, fit.corrections, fit.system)
   problem = problem_of(equations, fit.system)
   Linearized { equations, problem }
 }

@@ -7,6 +7,7 @@
 must only panic explicitly
 
 import math { pi }
+import ./alignment { Shift }
 import ./cell { System }
 import ./fit { Fit }
 import ./least_squares { Problem, dot }
@@ -135,30 +136,36 @@ fn those_that_disagree(suspects: [Size], pattern: Pattern, rest: Fit) -> List<Si
 
   problem = linearize(rest).problem
   metric = pattern.metric(rest.cell)
+  shift = pattern.alignment.shift(rest.corrections)
   scatter = rest.misfit / F64(spare_lines)
 
   // The worst of many lines is bound to look unlikely, so they share the chance between them.
   chance = false_alarm_chance / F64(pattern.lines.count(line => line.is_fitted()))
   suspects.filter(suspect => {
     line = pattern.lines[suspect]
-    if metric.two_theta(line) is some(angle) and (line.two_theta - angle).abs() <= least_outlier {
+    if metric.two_theta(line) is some(angle)
+        and shift.residual(line.two_theta, angle).abs() <= least_outlier {
       return false
     }
 
     prediction = pattern.prediction(line, rest.cell, rest.system)
-    t = deviation(line, prediction, problem) / scatter.sqrt()
+    t = deviation(line, prediction, shift, problem) / scatter.sqrt()
     student.tail(t, spare_lines) < chance
   })
 }
 
 // How many standard errors a line lies from the problem's prediction, if the scatter is 1. It's
 // measured in sin²θ, because near 180° an angle's slope has no limit, and then there's no angle.
-fn deviation(line: Line, prediction: Prediction, problem: Problem) -> F64 {
-  measured = 0.5 * line.two_theta.to_radians()
+fn deviation(line: Line, prediction: Prediction, shift: Shift, problem: Problem) -> F64 {
   nearest = prediction.sine_squared.clamp(0.0, 1.0).sqrt().asin()
+  bragg = 2.0 * nearest.to_degrees()
+  measured = 0.5 * shift.removed_from(line.two_theta, bragg).to_radians()
+
+  var slopes = prediction.slopes
+  for edit slope in slopes { slope *= shift.stretch(bragg) }
 
   // The line's own error is in degrees of 2θ. This converts it, midway between the two angles.
   per_degree = 0.5 * (measured + nearest).sin() * (pi / 180.0)
-  variance = per_degree * per_degree / line.weight + problem.variance(prediction.slopes)
+  variance = per_degree * per_degree / line.weight + problem.variance(slopes)
   (measured.sin().powi(2) - prediction.sine_squared) / variance.sqrt()
 }

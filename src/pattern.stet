@@ -4,6 +4,7 @@ must only panic explicitly
 
 import math { pi }
 import extra/dual { Dual, Elementary }
+import ./alignment { Alignment, Corrections, Shift, aligned }
 import ./cell { Cell, System }
 import ./least_squares { Row, dot }
 
@@ -18,7 +19,7 @@ pub spec fn are_finite(lines: [Line]) -> Bool {
   every line in lines { line.two_theta.is_finite() and line.weight.is_finite() }
 }
 
-pub data Pattern { wavelength: F64, lines: List<Line> }
+pub data Pattern { wavelength: F64, lines: List<Line>, alignment: Alignment = aligned }
 
 pub spec fn Pattern.has_fitted_line(self, position: Int) -> Bool {
   0 <= position < @lines.size and @lines[position].weight > 0.0
@@ -27,6 +28,7 @@ pub spec fn Pattern.has_fitted_line(self, position: Int) -> Bool {
 // Returns the pattern with no weight on the lines at these positions.
 pub fn Pattern.without(self, left_out: [Size]) -> Pattern {
   claim identical(result.wavelength, @wavelength) and result.lines.size == @lines.size
+  claim identical(result.alignment, @alignment)
   claim every position, line in @lines {
     identical(
       result.lines[position],
@@ -40,21 +42,24 @@ pub fn Pattern.without(self, left_out: [Size]) -> Pattern {
     if positions.has(position) { line.weight = 0.0 }
   }
 
-  Pattern { wavelength: @wavelength, lines }
+  Pattern { wavelength: @wavelength, lines, alignment: @alignment }
 }
 
 // Returns each line's measured angle less its calculated one, or none where the cell gives it none.
-pub fn Pattern.residuals(self, cell: Cell) -> List<F64?> {
+pub fn Pattern.residuals(self, cell: Cell, corrections: Corrections) -> List<F64?> {
   claim result.size == @lines.size
 
   metric = @metric(cell)
-  @lines.map(line => metric.two_theta(line).map(angle => line.two_theta - angle))
+  shift = @alignment.shift(corrections)
+  @lines.map(line => metric.two_theta(line).map(angle => shift.residual(line.two_theta, angle)))
 }
 
 // Returns the sum of weight × residual², or none if the cell gives a fitted line no angle.
-pub fn Pattern.misfit(self, cell: Cell) -> F64? { misfit_of(@metric(cell), @lines) }
+pub fn Pattern.misfit(self, cell: Cell, corrections: Corrections) -> F64? {
+  misfit_of(@metric(cell), @alignment.shift(corrections), @lines)
+}
 
-pub fn misfit_of(metric: Metric<F64>, lines: [Line]) -> F64? {
+pub fn misfit_of(metric: Metric<F64>, shift: Shift, lines: [Line]) -> F64? {
   claim if are_finite(lines) and result is some(misfit) { misfit >= 0.0 }
 
   var total = 0.0
@@ -64,7 +69,7 @@ pub fn misfit_of(metric: Metric<F64>, lines: [Line]) -> F64? {
     if not line.is_fitted() { continue }
     angle = try metric.two_theta(line)
     prove not angle.is_nan()
-    residual = line.two_theta - angle
+    residual = shift.residual(line.two_theta, angle)
     prove if are_finite(lines) { line.two_theta.is_finite() and line.weight.is_finite() }
     prove if are_finite(lines) { not residual.is_nan() }
     prove if are_finite(lines) { line.weight * residual * residual >= 0.0 }
@@ -81,10 +86,16 @@ pub data Equation { line: Size, slopes: Row, residual: F64 }
 // Returns the fitted lines' equations, for a cell that has a misfit. There's a slope for each of
 // the system's directions. It's with respect to a relative change, which makes the slopes alike in
 // size whatever the unit of length.
-pub fn Pattern.equations(self, cell: Cell, system: System) -> List<Equation> {
+pub fn Pattern.equations(
+  self,
+  cell: Cell,
+  corrections: Corrections,
+  system: System,
+) -> List<Equation> {
   claim every equation in result { @has_fitted_line(equation.line) }
 
   metric = @dual_metric(cell)
+  shift = @alignment.shift(corrections)
   directions = system.directions()
 
   var equations = List<Equation>()
@@ -92,12 +103,16 @@ pub fn Pattern.equations(self, cell: Cell, system: System) -> List<Equation> {
     if not line.is_fitted() { continue }
     angle = metric.two_theta(line) else panic("a cell with a misfit gives each line an angle")
     scale = line.weight.sqrt()
+    stretched = scale * shift.stretch(angle.v)
     var slopes = [0.0; 6]
-    for i, direction in directions { slopes[i] = scale * dot(angle.d, parameters_of(direction)) }
+    for i, direction in directions {
+      slopes[i] = stretched * dot(angle.d, parameters_of(direction))
+    }
+
     equations.push(Equation {
       line: position,
       slopes,
-      residual: scale * (line.two_theta - angle.v),
+      residual: scale * shift.residual(line.two_theta, angle.v),
     })
   }
 
@@ -166,7 +181,7 @@ fn metric_of<T: Elementary>(parameters: [T; 6], wavelength: F64) -> Metric<T> {
 
 pub fn sine_of<T: Elementary>(degrees: T) -> T { (degrees * (pi / 180.0)).sin() }
 
-// Returns a line's angle in degrees, or none if its planes are too close together to diffract.
+// Returns a line's Bragg 2θ in degrees, or none if its planes are too close together to diffract.
 // Exactly 0° and 180° are left out too, since the angle has no derivative there.
 pub fn Metric.two_theta(self, line: Line) -> T? {
   sine = @sine_squared(line).sqrt()

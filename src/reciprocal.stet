@@ -6,6 +6,7 @@
 
 must only panic explicitly
 
+import ./alignment { Shift }
 import ./cell { Cell, System }
 import ./least_squares { Problem, Row, dot }
 import ./pattern { Line, Metric, Pattern, misfit_of }
@@ -24,15 +25,19 @@ pub type BestCell = found(Cell) | no_such_cell | unknown
 
 // `start` has to have the system's ties, and a misfit.
 pub fn best_cell(pattern: Pattern, system: System, start: Cell) -> BestCell {
+  shift = pattern.alignment.shift(pattern.alignment.given())
   var metric = pattern.metric(start)
-  for _ in 0..most_steps { metric = improved(metric, pattern.lines, system) else break }
+  for _ in 0..most_steps {
+    metric = improved(metric, shift, pattern.lines, system) else break
+  }
+
   if cell_with(metric, pattern.wavelength) is some(cell) { return :found(system.tie(cell)) }
 
-  if is_minimum(metric, pattern.lines, system) { :no_such_cell } else { :unknown }
+  if is_minimum(metric, shift, pattern.lines, system) { :no_such_cell } else { :unknown }
 }
 
-fn is_minimum(metric: Metric<F64>, lines: [Line], system: System) -> Bool {
-  next = moved(metric, newton_step(metric, lines, system))
+fn is_minimum(metric: Metric<F64>, shift: Shift, lines: [Line], system: System) -> Bool {
+  next = moved(metric, newton_step(metric, shift, lines, system))
   lines.all(line => {
     if not line.is_fitted() { return true }
     metric.two_theta(line) is some(angle)
@@ -42,28 +47,31 @@ fn is_minimum(metric: Metric<F64>, lines: [Line], system: System) -> Bool {
 }
 
 // Takes as much of Newton's step as lowers the misfit, or returns none if none of it does.
-fn improved(metric: Metric<F64>, lines: [Line], system: System) -> Metric<F64>? {
-  misfit = misfit_of(metric, lines) else panic("the search only moves to metrics with a misfit")
-  var step = newton_step(metric, lines, system)
+fn improved(metric: Metric<F64>, shift: Shift, lines: [Line], system: System) -> Metric<F64>? {
+  misfit =
+    misfit_of(metric, shift, lines) else panic("the search only moves to metrics with a misfit")
+  var step = newton_step(metric, shift, lines, system)
   for _ in 0..most_halvings {
     next = moved(metric, step)
-    if misfit_of(next, lines) is some(tried) and tried < misfit { return next }
+    if misfit_of(next, shift, lines) is some(tried) and tried < misfit { return next }
     for edit amount in step { amount *= 0.5 }
   }
 
   none
 }
 
-fn newton_step(metric: Metric<F64>, lines: [Line], system: System) -> Row {
+fn newton_step(metric: Metric<F64>, shift: Shift, lines: [Line], system: System) -> Row {
   directions = directions_of(system)
   var problem = Problem.new(directions.size)
   for line in lines {
     if not line.is_fitted() { continue }
     degrees = metric.two_theta(line) else panic("a metric with a misfit gives each line an angle")
-    (angle, residual) = (degrees.to_radians(), (line.two_theta - degrees).to_radians())
+    (angle, residual) = (degrees.to_radians(), shift.residual(line.two_theta, degrees).to_radians())
 
     // With respect to sin²θ, the squared residual's second derivative is 2 × slope² × curvature.
-    (slope, curvature) = (2.0 / angle.sin(), 1.0 + residual / angle.tan())
+    // With a height that's only nearly so, which slows the search a little but doesn't move its
+    // end.
+    (slope, curvature) = (2.0 * shift.stretch(degrees) / angle.sin(), 1.0 + residual / angle.tan())
     scale = (line.weight * curvature).sqrt()
     var coefficients = [0.0; 6]
     for i, direction in directions {

@@ -1,6 +1,8 @@
 // Cells and lines for tests, worked out without the package's own formulas.
 
+import math { pi }
 import random
+import ./alignment { Corrections }
 import ./cell { Cell, System }
 import ./pattern { Line }
 
@@ -69,6 +71,30 @@ pub fn noisy_lines(cell: Cell, seed: Int) -> List<Line> {
   }
 
   lines
+}
+
+// The goniometer's radius, in millimeters.
+pub const radius = 240.0
+
+// How far the corrections move a line of this cell, in degrees.
+pub fn model_shift(cell: Cell, corrections: Corrections, line: Line) -> F64 {
+  theta = (model_angle(cell, line.h, line.k, line.l) / 2.0).to_radians()
+  corrections.offset + (360.0 / pi) * (corrections.height / radius) * theta.cos()
+}
+
+// Returns a cell's lines as a diffractometer that needs these corrections would read them.
+pub fn misaligned(lines: [Line], cell: Cell, corrections: Corrections) -> List<Line> {
+  lines.map(line => Line {
+    ..line,
+    two_theta: line.two_theta + model_shift(cell, corrections, line),
+  })
+}
+
+pub fn model_corrected_misfit(cell: Cell, corrections: Corrections, lines: [Line]) -> F64 {
+  lines.sum(line => {
+    calculated = model_angle(cell, line.h, line.k, line.l) + model_shift(cell, corrections, line)
+    line.weight * (line.two_theta - calculated).powi(2)
+  })
 }
 
 pub fn model_misfit(cell: Cell, lines: [Line]) -> F64 {

@@ -1,6 +1,6 @@
 // The owner's worked cases. Each number is right to its last digit, give or take one.
 
-import ../unitcell { Cell, Line, Refinement, refine }
+import ../unitcell { Alignment, Cell, Corrections, Line, refine }
 
 const wavelength = 1.5406
 
@@ -32,7 +32,22 @@ test "silicon with no correction" {
   refined = refine(:cubic, silicon_cell, wavelength, silicon)
   expect reads(refined.cell.a, "5.426982") and reads(refined.errors?.a, "0.000713")
   expect reads(refined.volume(), "159.8362") and reads(refined.volume_error, "0.0630")
+  expect refined.corrections == Corrections {} and refined.correction_errors == Corrections {}
   expect refined.outliers.is_empty()
+}
+
+test "silicon with the offset held" {
+  refined =
+    refine(:cubic, silicon_cell, wavelength, silicon, alignment: Alignment(offset: :held(0.08)))
+  expect reads(refined.cell.a, "5.431135") and reads(refined.errors?.a, "0.000042")
+  expect reads(refined.misfit * 1e5, "3.0789") and refined.outliers.is_empty()
+  expect refined.corrections.offset == 0.08 and refined.correction_errors?.offset == 0.0
+  expect not refined.steps.is_empty() and refined.steps.all(step => step.corrections.offset == 0.08)
+}
+
+test "silicon with a correction held at its limit isn't refused" {
+  alignment = each(Alignment(offset: :held(10.0)), Alignment(height: :held(-24.0), radius: 240.0))
+  expect refine(:cubic, silicon_cell, wavelength, silicon, alignment: alignment) succeeds
 }
 
 test "gypsum's volume has an error that allows for β" {
