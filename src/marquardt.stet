@@ -93,5 +93,6 @@ fn Linearized.is_settled(self) -> Bool {
     rounding * (2.0 * equation.residual.abs() + rounding)
   })
 
-  @problem.gain() <= misfit_rounding
+  // A line that's corrected to just 0° draws the cell off to infinity, until its misfit vanishes.
+  misfit_rounding > 0.0 and @problem.gain() <= misfit_rounding
 }

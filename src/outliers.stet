@@ -159,7 +159,13 @@ fn those_that_disagree(suspects: [Size], pattern: Pattern, rest: Fit) -> List<Si
 fn deviation(line: Line, prediction: Prediction, shift: Shift, problem: Problem) -> F64 {
   nearest = prediction.sine_squared.clamp(0.0, 1.0).sqrt().asin()
   bragg = 2.0 * nearest.to_degrees()
-  measured = 0.5 * shift.removed_from(line.two_theta, bragg).to_radians()
+
+  // The corrections can take a reading past 0° or 180°, where sin²θ turns back. No cell could
+  // explain the excess, so it's counted apart.
+  corrected = shift.removed_from(line.two_theta, bragg)
+  within_reach = corrected.clamp(0.0, 180.0)
+  excess = (corrected - within_reach).abs() * line.weight.sqrt()
+  measured = 0.5 * within_reach.to_radians()
 
   var slopes = prediction.slopes
   for edit slope in slopes { slope *= shift.stretch(bragg) }
@@ -167,5 +173,5 @@ fn deviation(line: Line, prediction: Prediction, shift: Shift, problem: Problem)
   // The line's own error is in degrees of 2θ. This converts it, midway between the two angles.
   per_degree = 0.5 * (measured + nearest).sin() * (pi / 180.0)
   variance = per_degree * per_degree / line.weight + problem.variance(slopes)
-  (measured.sin().powi(2) - prediction.sine_squared) / variance.sqrt()
+  (measured.sin().powi(2) - prediction.sine_squared).abs() / variance.sqrt() + excess
 }

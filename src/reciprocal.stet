@@ -69,9 +69,11 @@ fn newton_step(metric: Metric<F64>, shift: Shift, lines: [Line], system: System)
     (angle, residual) = (degrees.to_radians(), shift.residual(line.two_theta, degrees).to_radians())
 
     // With respect to sin²θ, the squared residual's second derivative is 2 × slope² × curvature.
-    // With a height that's only nearly so, which slows the search a little but doesn't move its
-    // end.
-    (slope, curvature) = (2.0 * shift.stretch(degrees) / angle.sin(), 1.0 + residual / angle.tan())
+    // That's only roughly so with a height, and a line that's corrected past 0° or 180° may curve
+    // the wrong way. But any positive curvature leads to the same minimum.
+    slope = 2.0 * shift.stretch(degrees) / angle.sin()
+    is_convex = 0.0 < shift.removed_from(line.two_theta, degrees) < 180.0
+    curvature = if is_convex { 1.0 + residual / angle.tan() } else { 1.0 }
     scale = (line.weight * curvature).sqrt()
     var coefficients = [0.0; 6]
     for i, direction in directions {

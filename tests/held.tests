@@ -53,21 +53,18 @@ test "a line is judged by its corrected angle" {
   expect outliers == if is_rejected { [7] } else { [] }
 }
 
+// With these lines and a nearly flat cell, the damped steps crawl until they leap.
+fn valley_lines(cell: Cell) -> List<Line> {
+  [(1, 0, 0), (0, 1, 0), (0, 0, 1), (1, 1, 0), (0, 1, 1), (1, 0, 1), (1, 1, 1), (1, -1, 1)].map(
+    ((h, k, l)) => exact_line(cell, h, k, l)
+  )
+}
+
 test "the leap allows for the corrections" {
   truth = Cell { a: 8.0, b: 24.0, c: 30.0, alpha: 97.0, beta: 130.0, gamma: 132.0 }
   start = Cell { ..truth, alpha: 94.0, beta: 128.0, gamma: 126.0 }
   held = each_large_correction()
-  indices = [
-    (1, 0, 0),
-    (0, 1, 0),
-    (0, 0, 1),
-    (1, 1, 0),
-    (0, 1, 1),
-    (1, 0, 1),
-    (1, 1, 1),
-    (1, -1, 1),
-  ]
-  lines = misaligned(indices.map(((h, k, l)) => exact_line(truth, h, k, l)), truth, held)
+  lines = misaligned(valley_lines(truth), truth, held)
   refined = refine(:triclinic, start, copper, lines, alignment: holding(held))
   expect is_near(refined.cell, truth, 1e-8) and 50 < refined.steps.size <= 55
 }
@@ -81,4 +78,43 @@ test "whether a line can diffract depends on the cell alone" {
 
   lowered = Alignment(offset: :held(-10.0))
   expect refine(:cubic, cell_of(:cubic), 8.081, lines, alignment: lowered) fails :out_of_reach(1)
+}
+
+test "a line that the offset takes past 180° is rejected, though its sin²θ is the one predicted" {
+  // The others put it at 179°, or just out of reach, and it's corrected to 181°.
+  mean = each(59.9975, 60.001)
+  lines = [-0.03, -0.01, 0.01, 0.03].map(error => Line {
+    h: 1,
+    k: 0,
+    l: 0,
+    two_theta: mean - 2.0 + error,
+  }) + [Line { h: 2, k: 0, l: 0, two_theta: 179.0 }]
+
+  lowered = Alignment(offset: :held(-2.0))
+  expect refine(:cubic, cell_of(:cubic), 8.0, lines, alignment: lowered).outliers == [4]
+}
+
+test "a line that the offset takes below 0° is rejected, though its sin²θ is the one predicted" {
+  truth = System.cubic.tie(cell_of(:cubic) * 3.0)
+  held = Corrections { offset: 10.0 }
+  var lines = misaligned(noisy_lines(truth, 3), truth, held)
+  lines.push(Line { h: 1, k: 0, l: 0, two_theta: 10.0 - model_angle(truth, 1, 0, 0) })
+  expect refine(:cubic, truth, copper, lines, alignment: holding(held)).outliers == [36]
+}
+
+test "a line that's corrected to below 0° doesn't spoil the leap" {
+  truth = Cell { a: 8.0, b: 24.0, c: 30.0, alpha: 97.0, beta: 130.0, gamma: 132.0 }
+  start = Cell { ..truth, alpha: 94.0, beta: 128.0, gamma: 126.0 }
+  held = Corrections { offset: 10.0 }
+  faint = Line { h: 1, k: 0, l: 0, two_theta: 1.0, weight: 1e-12 }
+  lines = misaligned(valley_lines(truth), truth, held) + [faint]
+  refined = refine(:triclinic, start, copper, lines, keep_all, holding(held))
+  expect is_near(refined.cell, truth, 1e-6) and 50 < refined.steps.size <= 55
+}
+
+test "no cell fits a line that's corrected to 0° or less, even when its misfit vanishes" {
+  line = Line { h: 1, k: 0, l: 0, two_theta: each(10.0, 9.0), weight: each(1.0, 1e-100) }
+  start = System.cubic.tie(cell_of(:cubic) * each(1.0, 1e120))
+  raised = Alignment(offset: :held(10.0))
+  expect refine(:cubic, start, copper, [line, line], alignment: raised) fails :not_converged
 }
