@@ -11,6 +11,7 @@ import ./src/alignment as alignments
 import ./src/cell as cells { has_symmetry }
 import ./src/fit as fits { Fit, is_descent, state_after }
 import ./src/input
+import ./src/least_squares { zeros }
 import ./src/marquardt
 import ./src/outliers as screening
 import ./src/pattern
@@ -200,9 +201,9 @@ fn standard_errors(fit: Fit) -> Errors? {
   if spare_lines <= 0 { return none }
 
   problem = marquardt.linearize(fit).problem
-  var relative = [0.0; 6]
-  for i in 0..fit.system.directions().size {
-    var parameter = [0.0; 6]
+  var relative = zeros
+  for i in 0..fit.unknowns() {
+    var parameter = zeros
     parameter[i] = 1.0
     relative[i] = (problem.variance(parameter) * fit.misfit / F64(spare_lines)).sqrt()
   }

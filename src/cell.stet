@@ -98,7 +98,9 @@ pub fn System.directions(self) -> List<Cell> {
 }
 
 // Spreads an amount for each free parameter over the parameters that move with it.
-pub fn System.spread(self, amounts: [F64; 6]) -> Cell {
+pub fn System.spread(self, amounts: [F64]) -> Cell {
+  require amounts.size >= 6
+
   var total = zero
   for position, direction in @directions() { total += direction * amounts[position] }
   total

@@ -4,6 +4,7 @@ must only panic explicitly
 
 import ./alignment { Corrections }
 import ./cell { Cell, System, has_symmetry }
+import ./least_squares { Unknowns }
 import ./pattern { Pattern, are_finite }
 
 const first_damping = 1e-3
@@ -70,10 +71,11 @@ pub fn Fit.restarted_without(self, left_out: [Size]) -> Fit {
     else panic("the lines that remain were within reach before")
 }
 
+// How many free parameters there are.
+pub fn Fit.unknowns(self) -> Unknowns { @system.directions().size }
+
 // The degrees of freedom: how many more fitted lines there are than free parameters.
-pub fn Fit.spare_lines(self) -> Int {
-  @pattern.lines.count(line => line.is_fitted()) - @system.directions().size
-}
+pub fn Fit.spare_lines(self) -> Int { @pattern.lines.count(line => line.is_fitted()) - @unknowns() }
 
 // A cell on trial. It has no misfit if it's impossible, or gives a fitted line no angle.
 pub unique type Trial { fit: Fit, cell: Cell, corrections: Corrections, misfit: F64? } must finish

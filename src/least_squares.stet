@@ -7,14 +7,16 @@ must only panic explicitly
 // A pivot that's this small, beside the longest column, is put down to rounding.
 const negligible_pivot = 1e-10
 
-// A cell has no more than six free parameters.
-pub type Unknowns = Int where 0 <= it <= 6
+// A cell has no more than six free parameters, and there are two corrections.
+pub type Unknowns = Int where 0 <= it <= 8
 
 // A number for each unknown. Those past the problem's own count of them are zero.
-pub type Row = [F64; 6]
+pub type Row = [F64; 8]
+
+pub const zeros: Row = [0.0; 8]
 
 // The problem is to bring `triangle` × x closest to `targets`. The triangle is the upper one.
-pub type Problem { unknowns: Unknowns, triangle: [Row; 6] = [[0.0; 6]; 6], targets: Row = [0.0; 6] }
+pub type Problem { unknowns: Unknowns, triangle: [Row; 8] = [zeros; 8], targets: Row = zeros }
 
 pub fn Problem.new(unknowns: Unknowns) -> Problem { Problem { unknowns } }
 
@@ -48,7 +50,7 @@ pub fn Problem.is_determined(self) -> Bool {
 pub fn Problem.solve(self, damping: F64) -> Row {
   var damped = copy self
   for j in 0..@unknowns {
-    var restraint = [0.0; 6]
+    var restraint = zeros
     restraint[j] = damping.sqrt() * @column_length(j)
     damped.add(restraint, 0.0)
   }
@@ -77,15 +79,15 @@ pub fn Problem.variance(self, coefficients: Row) -> F64 {
 }
 
 fn Problem.column_length(self, column: Int) -> F64 {
-  require 0 <= column < 6
+  require 0 <= column < 8
 
   var length = 0.0
-  for row in @triangle { length = length.hypot(row[column]) }
+  for i in 0..=column { length = length.hypot(@triangle[i][column]) }
   length
 }
 
-pub fn dot(left: Row, right: Row) -> F64 {
+pub fn dot<n>(left: [F64; n], right: [F64; n]) -> F64 {
   var total = 0.0
-  for i in 0..6 { total += left[i] * right[i] }
+  for i in 0..n { total += left[i] * right[i] }
   total
 }

@@ -1,4 +1,4 @@
-fn pair(first: F64, second: F64) -> Row { [first, second, 0.0, 0.0, 0.0, 0.0] }
+fn pair(first: F64, second: F64) -> Row { [first, second, 0.0, 0.0, 0.0, 0.0, 0.0, 0.0] }
 
 // A straight line through (0, 1), (1, 3) and (2, 2). AᵀA is [[3, 3], [3, 5]], and Aᵀb is [6, 7].
 fn straight_line() -> Problem {

@@ -2,9 +2,9 @@
 
 must only panic explicitly
 
-import ./cell { Cell, System }
+import ./cell { Cell }
 import ./fit { Fit }
-import ./least_squares { Problem }
+import ./least_squares { Problem, Unknowns }
 import ./pattern { Equation }
 import ./reciprocal
 
@@ -74,12 +74,12 @@ pub data Linearized { equations: List<Equation>, problem: Problem }
 
 pub fn linearize(fit: Fit) -> Linearized {
   equations = fit.pattern.equations(fit.cell, fit.corrections, fit.system)
-  problem = problem_of(equations, fit.system)
+  problem = problem_of(equations, fit.unknowns())
   Linearized { equations, problem }
 }
 
-pub fn problem_of(equations: [Equation], system: System) -> Problem {
-  var problem = Problem.new(system.directions().size)
+pub fn problem_of(equations: [Equation], unknowns: Unknowns) -> Problem {
+  var problem = Problem.new(unknowns)
   for equation in equations { problem.add(equation.slopes, equation.residual) }
   problem
 }

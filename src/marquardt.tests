@@ -1,3 +1,4 @@
+import ./cell { System }
 import ./pattern { Line, Pattern }
 import ./samples { cell_of, copper, exact_line, exact_lines, is_near, model_misfit, noisy_lines }
 

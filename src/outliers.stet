@@ -8,9 +8,8 @@ must only panic explicitly
 
 import math { pi }
 import ./alignment { Shift }
-import ./cell { System }
 import ./fit { Fit }
-import ./least_squares { Problem, dot }
+import ./least_squares { Problem, Unknowns, dot }
 import ./marquardt { descend, has_converged, linearize, problem_of }
 import ./pattern { Equation, Line, Pattern, Prediction }
 import ./reciprocal { can_determine }
@@ -103,7 +102,7 @@ fn survey_of(fit: Fit) -> Survey {
     drop = if leverage <= high_leverage {
       (equation.residual - dot(equation.slopes, step)).powi(2) / (1.0 - leverage)
     } else if can_determine(fit.pattern.without([equation.line]).lines, fit.system) {
-      drop_without(equation, linearized.equations, fit.system)
+      drop_without(equation, linearized.equations, fit.unknowns())
     } else {
       survey.unchecked += 1
       continue
@@ -119,8 +118,8 @@ fn survey_of(fit: Fit) -> Survey {
 }
 
 // How far the sum of squares would fall without one equation, by solving the others.
-fn drop_without(left_out: Equation, equations: [Equation], system: System) -> F64 {
-  others = problem_of(equations.filter(equation => equation.line != left_out.line), system)
+fn drop_without(left_out: Equation, equations: [Equation], unknowns: Unknowns) -> F64 {
+  others = problem_of(equations.filter(equation => equation.line != left_out.line), unknowns)
   surprise = left_out.residual - dot(left_out.slopes, others.solve(0.0))
   surprise * surprise / (1.0 + others.variance(left_out.slopes))
 }

@@ -3,9 +3,9 @@ test "a reading's drop is how far the sum of squares falls without it" {
   readings = [1.0, 3.0, 8.0]
   equations = List.filled_by(readings.size, line => Equation {
     line,
-    slopes: [1.0, 0.0, 0.0, 0.0, 0.0, 0.0],
+    slopes: [1.0, 0.0, 0.0, 0.0, 0.0, 0.0, 0.0, 0.0],
     residual: readings[line],
   })
 
-  expect drop_without(equations[2], equations, :cubic).is_near(24.0, 1e-12)
+  expect drop_without(equations[2], equations, 1).is_near(24.0, 1e-12)
 }

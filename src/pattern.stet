@@ -6,7 +6,7 @@ import math { pi }
 import extra/dual { Dual, Elementary }
 import ./alignment { Alignment, Corrections, Shift, aligned }
 import ./cell { Cell, System }
-import ./least_squares { Row, dot }
+import ./least_squares { Row, dot, zeros }
 
 // An indexed peak. Its angle is in degrees, and its weight is usually 1/σ² of that angle. A line
 // of weight 0 takes no part in the fit.
@@ -104,7 +104,7 @@ pub fn Pattern.equations(
     angle = metric.two_theta(line) else panic("a cell with a misfit gives each line an angle")
     scale = line.weight.sqrt()
     stretched = scale * shift.stretch(angle.v)
-    var slopes = [0.0; 6]
+    var slopes = zeros
     for i, direction in directions {
       slopes[i] = stretched * dot(angle.d, parameters_of(direction))
     }
@@ -135,7 +135,7 @@ pub fn Pattern.prediction(self, line: Line, cell: Cell, system: System) -> Predi
 pub fn slopes_along(directions: [Cell], quantity: Dual<F64, 6>) -> Row {
   require directions.size <= 6
 
-  var slopes = [0.0; 6]
+  var slopes = zeros
   for i, direction in directions { slopes[i] = dot(quantity.d, parameters_of(direction)) }
   slopes
 }

@@ -8,7 +8,7 @@ must only panic explicitly
 
 import ./alignment { Shift }
 import ./cell { Cell, System }
-import ./least_squares { Problem, Row, dot }
+import ./least_squares { Problem, dot, zeros }
 import ./pattern { Line, Metric, Pattern, misfit_of }
 
 // Newton's method usually needs fewer than 10 steps, but only trebles a sin²θ that's far too small.
@@ -19,6 +19,9 @@ const most_halvings = 60
 
 // At the minimum, Newton's step moves no line by this much of its way to 0° or 180°.
 const negligible_shift = 1e-3
+
+// A number for each of the metric's six coefficients.
+type Terms = [F64; 6]
 
 // The answer is `:unknown` if the search jams against a very faint line's limit of 0° or 180°.
 pub type BestCell = found(Cell) | no_such_cell | unknown
@@ -60,7 +63,7 @@ fn improved(metric: Metric<F64>, shift: Shift, lines: [Line], system: System) ->
   none
 }
 
-fn newton_step(metric: Metric<F64>, shift: Shift, lines: [Line], system: System) -> Row {
+fn newton_step(metric: Metric<F64>, shift: Shift, lines: [Line], system: System) -> Terms {
   directions = directions_of(system)
   var problem = Problem.new(directions.size)
   for line in lines {
@@ -75,7 +78,7 @@ fn newton_step(metric: Metric<F64>, shift: Shift, lines: [Line], system: System)
     is_convex = 0.0 < shift.removed_from(line.two_theta, degrees) < 180.0
     curvature = if is_convex { 1.0 + residual / angle.tan() } else { 1.0 }
     scale = (line.weight * curvature).sqrt()
-    var coefficients = [0.0; 6]
+    var coefficients = zeros
     for i, direction in directions {
       coefficients[i] = scale * slope * dot(direction, terms_of(line))
     }
@@ -103,7 +106,7 @@ pub fn can_determine(lines: [Line], system: System) -> Bool {
     // Each line is scaled alike, or one with high indices would make the others look like rounding.
     terms = terms_of(line)
     size = terms[0] + terms[1] + terms[2]
-    var coefficients = [0.0; 6]
+    var coefficients = zeros
     for i, direction in directions { coefficients[i] = dot(direction, terms) / size }
     problem.add(coefficients, 0.0)
     if problem.is_determined() { return true }
@@ -113,13 +116,13 @@ pub fn can_determine(lines: [Line], system: System) -> Bool {
 }
 
 // What each of the metric's coefficients is multiplied by, in a line's sin²θ.
-fn terms_of(line: Line) -> Row {
+fn terms_of(line: Line) -> Terms {
   (h, k, l) = (F64(line.h), F64(line.k), F64(line.l))
   [h * h, k * k, l * l, k * l, l * h, h * k]
 }
 
 // The metric's coefficients are tied as the cell's parameters are, but γ = 120° ties hk to hh too.
-fn directions_of(system: System) -> List<Row> {
+fn directions_of(system: System) -> List<Terms> {
   claim result.size <= 6
 
   system.directions().map(along => {
@@ -128,7 +131,7 @@ fn directions_of(system: System) -> List<Row> {
   })
 }
 
-fn moved(metric: Metric<F64>, step: Row) -> Metric<F64> {
+fn moved(metric: Metric<F64>, step: Terms) -> Metric<F64> {
   Metric {
     hh: metric.hh + step[0],
     kk: metric.kk + step[1],
