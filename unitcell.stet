@@ -9,9 +9,9 @@ must only panic explicitly
 
 import ./src/alignment as alignments
 import ./src/cell as cells { has_symmetry }
+import ./src/errors { standard_errors }
 import ./src/fit as fits { Fit, is_descent, state_after }
 import ./src/input
-import ./src/least_squares { zeros }
 import ./src/marquardt
 import ./src/outliers as screening
 import ./src/pattern
@@ -48,8 +48,8 @@ pub data Refinement {
   // The positions of the lines that were rejected, in order. All else here is just what it would
   // have been if they'd had a weight of 0, and no outliers had been looked for.
   outliers: List<Size>,
-  // The sum of weight × residual² over the lines that were kept, for the refined cell and for the
-  // starting one.
+  // The sum of weight × residual² over the lines that were kept, for the refined cell and
+  // corrections, and for the starting ones.
   misfit: F64,
   starting_misfit: F64,
   // The trial steps that led from the starting cell to the refined one.
@@ -166,7 +166,9 @@ pub fn refine(
     every i in 1..result.outliers.size { result.outliers[i - 1] < result.outliers[i] }
   }
 
-  spec spare_lines = lines.count(line => line.weight > 0.0) - system.directions().size
+  spec refined_corrections = [alignment.offset, alignment.height].count(one => one is :refined(_))
+  spec free_parameters = system.directions().size + refined_corrections
+  spec spare_lines = lines.count(line => line.weight > 0.0) - free_parameters
   claim if succeeds { 3 * result.outliers.size <= max(spare_lines, 0) }
   claim if succeeds and not options.reject_outliers { result.outliers.is_empty() }
 
@@ -191,27 +193,5 @@ pub fn refine(
     volume_error: errors?.volume,
     corrections: fit.corrections,
     correction_errors: errors?.corrections,
-  }
-}
-
-type Errors { cell: Cell, corrections: Corrections, volume: F64 }
-
-fn standard_errors(fit: Fit) -> Errors? {
-  spare_lines = fit.spare_lines()
-  if spare_lines <= 0 { return none }
-
-  problem = marquardt.linearize(fit).problem
-  var relative = zeros
-  for i in 0..fit.unknowns() {
-    var parameter = zeros
-    parameter[i] = 1.0
-    relative[i] = (problem.variance(parameter) * fit.misfit / F64(spare_lines)).sqrt()
-  }
-
-  volume_variance = problem.variance(volumes.relative_slopes(fit.cell, fit.system))
-  Errors {
-    cell: fit.cell * fit.system.spread(relative),
-    corrections: Corrections {},
-    volume: volumes.volume(fit.cell) * (volume_variance * fit.misfit / F64(spare_lines)).sqrt(),
   }
 }

@@ -4,6 +4,7 @@ must only panic explicitly
 
 import math { pi }
 import ./cell { is_length }
+import ./least_squares { Row }
 
 const most_offset = 10.0
 
@@ -11,12 +12,14 @@ const most_offset = 10.0
 // The same two numbers also serve for a step, and for estimated errors.
 pub data Corrections { offset: F64 = 0.0, height: F64 = 0.0 }
 
-// What a fit is to do with one correction.
-pub type Setting = held(F64)
+pub Corrections is vector
+
+// Whether a fit is to hold a correction at this value, or refine it from there.
+pub type Setting = held(F64) | refined(F64)
 
 pub fn Setting.value(self) -> F64 {
   match self {
-    :held(value) => value
+    :held(value) | :refined(value) => value
   }
 }
 
@@ -63,6 +66,43 @@ pub fn Alignment.new(
 // The corrections that a fit starts from.
 pub fn Alignment.given(self) -> Corrections {
   Corrections { offset: @offset.value(), height: @height.value() }
+}
+
+// Returns the corrections with each one that's held put back at its value.
+internal fn Alignment.hold(self, corrections: Corrections) -> Corrections {
+  Corrections {
+    offset: if @offset is :held(value) { value } else { corrections.offset },
+    height: if @height is :held(value) { value } else { corrections.height },
+  }
+}
+
+// How many corrections are refined. In a row, they follow the cell's unknowns, from position
+// `first`. The offset's unknown is in radians and the height's in radii, which makes their slopes
+// like the cell's in size, whatever the unit of length.
+internal fn Alignment.unknowns(self) -> Int {
+  claim 0 <= result <= 2
+
+  (if @offset is :refined(_) { 1 } else { 0 }) + (if @height is :refined(_) { 1 } else { 0 })
+}
+
+// Sets the slopes of a line's calculated 2θ, times `scale`, for the corrections that are refined.
+internal fn Alignment.put_slopes(self, edit slopes: Row, first: Int, bragg: F64, scale: F64) {
+  require 0 <= first <= 6
+
+  if @offset is :refined(_) { slopes[first] = scale * (180.0 / pi) }
+  if @height is :refined(_) {
+    slopes[first + @unknowns() - 1] = scale * (360.0 / pi) * theta_of(bragg).cos()
+  }
+}
+
+// Converts the amounts for those unknowns to the corrections' own units. One that's held gets 0.
+internal fn Alignment.spread(self, amounts: Row, first: Int) -> Corrections {
+  require 0 <= first <= 6
+
+  Corrections {
+    offset: if @offset is :refined(_) { amounts[first].to_degrees() } else { 0.0 },
+    height: if @height is :refined(_) { amounts[first + @unknowns() - 1] * @radius } else { 0.0 },
+  }
 }
 
 // The corrections in degrees. They move a line from its Bragg 2θ by offset + lift × cos θ.

@@ -71,8 +71,8 @@ pub fn Fit.restarted_without(self, left_out: [Size]) -> Fit {
     else panic("the lines that remain were within reach before")
 }
 
-// How many free parameters there are.
-pub fn Fit.unknowns(self) -> Unknowns { @system.directions().size }
+// How many free parameters there are, counting the refined corrections.
+pub fn Fit.unknowns(self) -> Unknowns { @system.directions().size + @pattern.alignment.unknowns() }
 
 // The degrees of freedom: how many more fitted lines there are than free parameters.
 pub fn Fit.spare_lines(self) -> Int { @pattern.lines.count(line => line.is_fitted()) - @unknowns() }
@@ -85,23 +85,24 @@ pub unique type Trial { fit: Fit, cell: Cell, corrections: Corrections, misfit: 
       and identical(@fit.pattern.misfit(@cell, @corrections), @misfit)
   }
 
-// Tries the cell whose parameters are each larger by their own fraction in `change`.
-pub fn Fit.begin_trial(take self, change: Cell) -> Trial {
-  proposed = @cell + @cell * change
-  trial_of(self, proposed)
+// Tries the cell whose parameters are each larger by their own fraction in `change`, with the
+// corrections larger by `adjustment`.
+pub fn Fit.begin_trial(take self, change: Cell, adjustment: Corrections = Corrections {}) -> Trial {
+  (cell, corrections) = (@cell + @cell * change, @corrections + adjustment)
+  trial_of(self, cell, corrections)
 }
 
 // Tries a cell that was found some other way. It should be all but the best, so the steps from
 // there need no damping.
-pub fn Fit.begin_leap(take self, proposed: Cell) -> Trial {
+pub fn Fit.begin_leap(take self, cell: Cell, corrections: Corrections) -> Trial {
   var fit = take self
   fit.damping = least_damping
-  trial_of(fit, proposed)
+  trial_of(fit, cell, corrections)
 }
 
-fn trial_of(take fit: Fit, proposed: Cell) -> Trial {
+fn trial_of(take fit: Fit, proposed: Cell, adjusted: Corrections) -> Trial {
   cell = fit.system.tie(proposed)
-  corrections = fit.corrections
+  corrections = fit.pattern.alignment.hold(adjusted)
   misfit = if cell.is_possible() { fit.pattern.misfit(cell, corrections) } else { none }
   Trial { fit, cell, corrections, misfit }
 }

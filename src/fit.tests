@@ -1,13 +1,14 @@
-import ./samples { cell_of, copper, exact_lines }
+import ./alignment { Alignment, aligned }
+import ./samples { cell_of, copper, exact_lines, radius }
 
 const ones = Cell { a: 1.0, b: 1.0, c: 1.0, alpha: 1.0, beta: 1.0, gamma: 1.0 }
 
 // A fit whose free parameters start 2% too large.
-fn swollen_fit(system: System) -> Fit {
+fn swollen_fit(system: System, alignment: Alignment = aligned) -> Fit {
   truth = cell_of(system)
   start = system.tie(truth * 1.02)
   if not start.is_possible() { panic("the sample cells are far from flat") }
-  pattern = Pattern { wavelength: copper, lines: exact_lines(truth) }
+  pattern = Pattern { wavelength: copper, lines: exact_lines(truth), alignment }
   Fit.new(system, start, pattern) else panic("the sample lines are at low angles")
 }
 
@@ -47,8 +48,29 @@ test "a leap is a trial like any other, and leaves the next step all but undampe
   truth = cell_of(:hexagonal)
   (proposed, outcome) =
     each((Cell { ..truth, b: 1.0 }, Outcome.accepted), (truth * 1.5, Outcome.reverted))
-  trial = swollen_fit(:hexagonal).begin_leap(proposed)
+  trial = swollen_fit(:hexagonal).begin_leap(proposed, Corrections {})
   fit = if trial.is_better() { trial.accept() } else { trial.revert() }
   expect fit.steps.map(step => step.outcome) == [outcome] and 0.0 < fit.damping < 1e-20
   expect fit.cell == if outcome == :accepted { truth } else { fit.start }
+}
+
+test "a step moves a refined correction with the cell, and never one that's held" {
+  fit = swollen_fit(:cubic, Alignment(offset: :refined(0.25), height: :held(0.1), radius: radius))
+  trial = fit.begin_trial(ones * -0.02, Corrections { offset: -0.25, height: -0.1 })
+  next = if trial.is_better() { trial.accept() } else { trial.revert() }
+  expect next.corrections == Corrections { offset: 0.0, height: 0.1 }
+  expect next.steps.map(step => step.corrections) == [next.corrections]
+}
+
+test "a step to corrections that are worse, or aren't numbers, is reverted" {
+  bad = each(5000.0, 1e308, F64.infinity(), F64.nan())
+  fit = swollen_fit(
+    :cubic,
+    Alignment(offset: :refined(0.25), height: :refined(0.1), radius: radius),
+  )
+  trial =
+    fit.begin_trial(ones * -0.02, each(Corrections { offset: bad }, Corrections { height: bad }))
+  next = if trial.is_better() { trial.accept() } else { trial.revert() }
+  expect next.cell == next.start and next.corrections == Corrections { offset: 0.25, height: 0.1 }
+  expect next.steps.map(step => (step.outcome, step.corrections)) == [(:reverted, next.corrections)]
 }

@@ -51,11 +51,14 @@ pub fn descend(take unrefined: Fit, max_steps: Size) -> Fit {
     }
 
     trial = if target is some(cell) {
-      fit.begin_leap(cell)
+      given = fit.pattern.alignment.given()
+      fit.begin_leap(cell, given)
     } else {
       if is_stuck { break }
-      change = fit.system.spread(problem.solve(fit.damping))
-      fit.begin_trial(change)
+      step = problem.solve(fit.damping)
+      change = fit.system.spread(step)
+      adjustment = fit.pattern.alignment.spread(step, fit.system.directions().size)
+      fit.begin_trial(change, adjustment)
     }
 
     fit = if trial.is_better() { trial.accept() } else { trial.revert() }

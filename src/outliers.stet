@@ -7,11 +7,10 @@
 must only panic explicitly
 
 import math { pi }
-import ./alignment { Shift }
 import ./fit { Fit }
-import ./least_squares { Problem, Unknowns, dot }
+import ./least_squares { Problem, Unknowns, dot, zeros }
 import ./marquardt { descend, has_converged, linearize, problem_of }
-import ./pattern { Equation, Line, Pattern, Prediction }
+import ./pattern { Equation, Line, Pattern }
 import ./reciprocal { can_determine }
 import ./student
 
@@ -147,30 +146,39 @@ fn those_that_disagree(suspects: [Size], pattern: Pattern, rest: Fit) -> List<Si
       return false
     }
 
-    prediction = pattern.prediction(line, rest.cell, rest.system)
-    t = deviation(line, prediction, shift, problem) / scatter.sqrt()
+    t = deviation(line, rest, problem) / scatter.sqrt()
     student.tail(t, spare_lines) < chance
   })
 }
 
-// How many standard errors a line lies from the problem's prediction, if the scatter is 1. It's
-// measured in sin²θ, because near 180° an angle's slope has no limit, and then there's no angle.
-fn deviation(line: Line, prediction: Prediction, shift: Shift, problem: Problem) -> F64 {
+// How many standard errors a line lies from where the fit of the rest predicts it, if the scatter
+// is 1. It's measured in sin²θ, because near 180° an angle's slope has no limit, and then there's
+// no angle.
+fn deviation(line: Line, rest: Fit, problem: Problem) -> F64 {
+  prediction = rest.pattern.prediction(line, rest.cell, rest.system)
   nearest = prediction.sine_squared.clamp(0.0, 1.0).sqrt().asin()
   bragg = 2.0 * nearest.to_degrees()
+
+  shift = rest.pattern.alignment.shift(rest.corrections)
+  var shift_slopes = zeros
+  rest.pattern.alignment.put_slopes(edit shift_slopes, rest.system.directions().size, bragg, 1.0)
 
   // The corrections can take a reading past 0° or 180°, where sin²θ turns back. No cell could
   // explain the excess, so it's counted apart.
   corrected = shift.removed_from(line.two_theta, bragg)
   within_reach = corrected.clamp(0.0, 180.0)
-  excess = (corrected - within_reach).abs() * line.weight.sqrt()
+  excess =
+    (corrected - within_reach).abs() / (1.0 / line.weight + problem.variance(shift_slopes)).sqrt()
   measured = 0.5 * within_reach.to_radians()
-
-  var slopes = prediction.slopes
-  for edit slope in slopes { slope *= shift.stretch(bragg) }
 
   // The line's own error is in degrees of 2θ. This converts it, midway between the two angles.
   per_degree = 0.5 * (measured + nearest).sin() * (pi / 180.0)
+  stretch = shift.stretch(bragg)
+  var slopes = zeros
+  for i, edit slope in slopes {
+    slope = stretch * prediction.slopes[i] + per_degree * shift_slopes[i]
+  }
+
   variance = per_degree * per_degree / line.weight + problem.variance(slopes)
   (measured.sin().powi(2) - prediction.sine_squared).abs() / variance.sqrt() + excess
 }

@@ -85,7 +85,7 @@ pub data Equation { line: Size, slopes: Row, residual: F64 }
 
 // Returns the fitted lines' equations, for a cell that has a misfit. There's a slope for each of
 // the system's directions. It's with respect to a relative change, which makes the slopes alike in
-// size whatever the unit of length.
+// size whatever the unit of length. Then there's one for each refined correction.
 pub fn Pattern.equations(
   self,
   cell: Cell,
@@ -109,6 +109,7 @@ pub fn Pattern.equations(
       slopes[i] = stretched * dot(angle.d, parameters_of(direction))
     }
 
+    @alignment.put_slopes(edit slopes, directions.size, angle.v, scale)
     equations.push(Equation {
       line: position,
       slopes,

@@ -1,6 +1,6 @@
 // The owner's worked cases. Each number is right to its last digit, give or take one.
 
-import ../unitcell { Alignment, Cell, Corrections, Line, refine }
+import ../unitcell { Alignment, Cell, Corrections, Line, Refinement, refine }
 
 const wavelength = 1.5406
 
@@ -21,6 +21,28 @@ const silicon: List<Line> = lines_of([
   (4, 4, 0, 106.782),
 ])
 
+const quartz_cell = Cell { a: 4.9, b: 4.9, c: 5.4, alpha: 90.0, beta: 90.0, gamma: 120.0 }
+
+const quartz: List<Line> = lines_of([
+  (1, 0, 0, 20.955),
+  (1, 0, 1, 26.731),
+  (1, 1, 0, 36.639),
+  (1, 0, 2, 39.556),
+  (2, 0, 0, 42.544),
+  (1, 1, 2, 50.223),
+  (2, 1, 1, 60.044),
+  (2, 0, 3, 68.222),
+  (3, 1, 0, 81.560),
+])
+
+fn refine_silicon(lines: [Line], alignment: Alignment) -> Refinement {
+  refine(:cubic, silicon_cell, wavelength, lines, alignment: alignment)
+}
+
+fn refine_quartz(alignment: Alignment) -> Refinement {
+  refine(:hexagonal, quartz_cell, wavelength, quartz, alignment: alignment)
+}
+
 // Whether a number rounds to the one that's written, give or take one in the last digit.
 fn reads(value: F64?, written: Str) -> Bool {
   expected = written.to_float() else panic("a case's number is misspelled")
@@ -37,8 +59,7 @@ test "silicon with no correction" {
 }
 
 test "silicon with the offset held" {
-  refined =
-    refine(:cubic, silicon_cell, wavelength, silicon, alignment: Alignment(offset: :held(0.08)))
+  refined = refine_silicon(silicon, Alignment(offset: :held(0.08)))
   expect reads(refined.cell.a, "5.431135") and reads(refined.errors?.a, "0.000042")
   expect reads(refined.misfit * 1e5, "3.0789") and refined.outliers.is_empty()
   expect refined.corrections.offset == 0.08 and refined.correction_errors?.offset == 0.0
@@ -47,7 +68,81 @@ test "silicon with the offset held" {
 
 test "silicon with a correction held at its limit isn't refused" {
   alignment = each(Alignment(offset: :held(10.0)), Alignment(height: :held(-24.0), radius: 240.0))
-  expect refine(:cubic, silicon_cell, wavelength, silicon, alignment: alignment) succeeds
+  expect refine_silicon(silicon, alignment) succeeds
+}
+
+test "silicon with the offset refined, and with every angle lower" {
+  (added, offset) = each((0.0, "0.08214"), (-0.5, "-0.41786"))
+  lines = silicon.map(line => Line { ..line, two_theta: line.two_theta + added })
+  refined = refine_silicon(lines, Alignment(offset: :refined(added)))
+  expect reads(refined.cell.a, "5.431246") and reads(refined.errors?.a, "0.000101")
+  expect reads(refined.corrections.offset, offset)
+    and reads(refined.correction_errors?.offset, "0.00178")
+  expect reads(refined.volume(), "160.2133") and reads(refined.volume_error, "0.0089")
+  expect reads(refined.misfit * 1e5, "2.4776") and reads(refined.residuals[0], "0.00107")
+  expect refined.corrections.height == 0.0 and refined.correction_errors?.height == 0.0
+  expect refined.outliers.is_empty()
+}
+
+test "silicon's misread line only shows once the offset is refined" {
+  var lines = silicon
+  lines[3].two_theta = 69.246
+  expect refine(:cubic, silicon_cell, wavelength, lines).outliers.is_empty()
+
+  refined = refine_silicon(lines, Alignment(offset: :refined(0.0)))
+  expect refined.outliers == [3] and reads(refined.residuals[3], "0.03787")
+  expect reads(refined.cell.a, "5.431254") and reads(refined.errors?.a, "0.000102")
+  expect reads(refined.corrections.offset, "0.08254")
+    and reads(refined.correction_errors?.offset, "0.00183")
+}
+
+test "two silicon lines fix the cell and the offset, with no errors, but not the height too" {
+  lines = [silicon[0], silicon[7]]
+  refined = refine_silicon(lines, Alignment(offset: :refined(0.0)))
+  expect reads(refined.cell.a, "5.431304") and reads(refined.corrections.offset, "0.08352")
+  expect reads(refined.volume(), "160.2183") and refined.outliers.is_empty()
+  expect refined.errors is none
+    and refined.correction_errors is none
+    and refined.volume_error is none
+
+  both = Alignment(offset: :refined(0.0), height: :refined(0.0), radius: 240.0)
+  expect refine_silicon(lines, both) fails :undetermined
+}
+
+test "silicon lines that share one Bragg angle don't fix the offset" {
+  lines = lines_of([(5, 1, 1, 95.030), (3, 3, 3, 95.032), (1, 1, 5, 95.028)])
+  expect refine_silicon(lines, Alignment(offset: :refined(0.0))) fails :undetermined
+}
+
+test "quartz with the height refined" {
+  refined = refine_quartz(Alignment(height: :refined(0.0), radius: 240.0))
+  expect reads(refined.cell.a, "4.913618") and reads(refined.errors?.a, "0.000138")
+  expect reads(refined.cell.c, "5.405726") and reads(refined.errors?.c, "0.000269")
+  expect reads(refined.corrections.height, "0.20428")
+    and reads(refined.correction_errors?.height, "0.00361")
+  expect reads(refined.volume(), "113.0283") and reads(refined.volume_error, "0.0097")
+  expect refined.steps.all(step => step.cell.b == step.cell.a and step.cell.gamma == 120.0)
+  expect refined.outliers.is_empty()
+}
+
+test "quartz with the height refined and the offset held" {
+  refined = refine_quartz(Alignment(offset: :held(0.02), height: :refined(0.0), radius: 240.0))
+  expect reads(refined.cell.a, "4.913895") and refined.outliers.is_empty()
+  expect reads(refined.corrections.height, "0.16466")
+    and reads(refined.correction_errors?.height, "0.00366")
+  expect refined.corrections.offset == 0.02 and refined.correction_errors?.offset == 0.0
+}
+
+test "quartz with both refined" {
+  refined = refine_quartz(Alignment(offset: :refined(0.0), height: :refined(0.0), radius: 240.0))
+  expect reads(refined.cell.a, "4.91283") and reads(refined.errors?.a, "0.00195")
+  expect reads(refined.cell.c, "5.40490") and reads(refined.errors?.c, "0.00206")
+  expect reads(refined.corrections.offset, "-0.0567")
+    and reads(refined.correction_errors?.offset, "0.1401")
+  expect reads(refined.corrections.height, "0.3165")
+    and reads(refined.correction_errors?.height, "0.2776")
+  expect reads(refined.volume(), "112.975") and reads(refined.volume_error, "0.132")
+  expect refined.outliers.is_empty()
 }
 
 test "gypsum's volume has an error that allows for β" {

@@ -1,0 +1,33 @@
+// Standard errors, from the scatter of the lines about a fit that has converged.
+
+must only panic explicitly
+
+import ./alignment { Corrections }
+import ./cell { Cell }
+import ./fit { Fit }
+import ./least_squares { zeros }
+import ./marquardt
+import ./volume { relative_slopes, volume }
+
+pub data Errors { cell: Cell, corrections: Corrections, volume: F64 }
+
+// Returns none if there are only as many lines as free parameters.
+pub fn standard_errors(fit: Fit) -> Errors? {
+  spare_lines = fit.spare_lines()
+  if spare_lines <= 0 { return none }
+
+  problem = marquardt.linearize(fit).problem
+  var relative = zeros
+  for i in 0..fit.unknowns() {
+    var parameter = zeros
+    parameter[i] = 1.0
+    relative[i] = (problem.variance(parameter) * fit.misfit / F64(spare_lines)).sqrt()
+  }
+
+  volume_variance = problem.variance(relative_slopes(fit.cell, fit.system))
+  Errors {
+    cell: fit.cell * fit.system.spread(relative),
+    corrections: fit.pattern.alignment.spread(relative, fit.system.directions().size),
+    volume: volume(fit.cell) * (volume_variance * fit.misfit / F64(spare_lines)).sqrt(),
+  }
+}
