@@ -173,7 +173,7 @@ pub fn refine(
   claim if succeeds and not options.reject_outliers { result.outliers.is_empty() }
 
   unrefined = input.checked_fit(system, start, wavelength, lines, alignment)
-  if not reciprocal.can_determine(lines, system) { fail :undetermined }
+  if not reciprocal.can_determine(unrefined.pattern, system, start) { fail :undetermined }
   if not marquardt.linearize(unrefined).problem.is_determined() { fail :undetermined }
 
   outliers: List<Size> = if options.reject_outliers { screening.find(unrefined) } else { [] }

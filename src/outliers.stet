@@ -100,7 +100,7 @@ fn survey_of(fit: Fit) -> Survey {
     leverage = linearized.problem.variance(equation.slopes)
     drop = if leverage <= high_leverage {
       (equation.residual - dot(equation.slopes, step)).powi(2) / (1.0 - leverage)
-    } else if can_determine(fit.pattern.without([equation.line]).lines, fit.system) {
+    } else if can_determine(fit.pattern.without([equation.line]), fit.system, fit.start) {
       drop_without(equation, linearized.equations, fit.unknowns())
     } else {
       survey.unchecked += 1

@@ -6,6 +6,7 @@
 
 must only panic explicitly
 
+import math { pi }
 import ./alignment { Shift }
 import ./cell { Cell, System }
 import ./least_squares { Problem, dot, zeros }
@@ -95,12 +96,16 @@ fn newton_step(metric: Metric<F64>, shift: Shift, lines: [Line], system: System)
   step
 }
 
-// Whether the fitted lines' indices could fix every free parameter. This needs no cell, so the
-// rounding in a nearly flat one can't mislead it.
-pub fn can_determine(lines: [Line], system: System) -> Bool {
+// Whether the fitted lines could fix every free parameter, whatever their weights. The cell's own
+// are judged by the indices alone, so the rounding in a nearly flat cell can't mislead this. Only a
+// refined correction needs the Bragg angles in `start`, which has to have a misfit.
+pub fn can_determine(pattern: Pattern, system: System, start: Cell) -> Bool {
   directions = directions_of(system)
-  var problem = Problem.new(directions.size)
-  for line in lines {
+  corrections = pattern.alignment.unknowns()
+  metric: Metric<F64>? = if corrections > 0 { pattern.metric(start) } else { none }
+
+  var problem = Problem.new(directions.size + corrections)
+  for line in pattern.lines {
     if not line.is_fitted() { continue }
 
     // Each line is scaled alike, or one with high indices would make the others look like rounding.
@@ -108,6 +113,14 @@ pub fn can_determine(lines: [Line], system: System) -> Bool {
     size = terms[0] + terms[1] + terms[2]
     var coefficients = zeros
     for i, direction in directions { coefficients[i] = dot(direction, terms) / size }
+    if metric is some(known) {
+      // A correction's slopes are converted to sin²θ, with the metric's size as the unit.
+      bragg = known.two_theta(line) else panic("a cell with a misfit gives each line an angle")
+      per_degree = 0.5 * bragg.to_radians().sin() * (pi / 180.0)
+      scale = per_degree / (size * (known.hh + known.kk + known.ll))
+      pattern.alignment.put_slopes(edit coefficients, directions.size, bragg, scale)
+    }
+
     problem.add(coefficients, 0.0)
     if problem.is_determined() { return true }
   }
