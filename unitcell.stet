@@ -25,7 +25,7 @@ pub type Step = fits.Step
 pub type Outcome = fits.Outcome
 pub type Failure = input.Failure
 pub type Alignment = alignments.Alignment
-pub type Setting = alignments.Setting
+pub type Treatment = alignments.Treatment
 pub type BadAlignment = alignments.BadAlignment
 pub type Corrections = alignments.Corrections
 

@@ -15,9 +15,9 @@ pub data Corrections { offset: F64 = 0.0, height: F64 = 0.0 }
 pub Corrections is vector
 
 // Whether a fit is to hold a correction at this value, or refine it from there.
-pub type Setting = held(F64) | refined(F64)
+pub type Treatment = held(F64) | refined(F64)
 
-pub fn Setting.value(self) -> F64 {
+pub fn Treatment.value(self) -> F64 {
   match self {
     :held(value) | :refined(value) => value
   }
@@ -38,8 +38,8 @@ BadAlignment is Shown {
 
 // The corrections that a caller asks for. One that's left out is held at 0.
 pub type Alignment {
-  pub readonly offset: Setting = :held(0.0),
-  pub readonly height: Setting = :held(0.0),
+  pub readonly offset: Treatment = :held(0.0),
+  pub readonly height: Treatment = :held(0.0),
   // While the height is 0, any radius will do.
   pub readonly radius: F64 = 1.0,
 }
@@ -47,8 +47,8 @@ pub type Alignment {
 pub const aligned = Alignment {}
 
 pub fn Alignment.new(
-  offset: Setting? = none,
-  height: Setting? = none,
+  offset: Treatment? = none,
+  height: Treatment? = none,
   radius: F64? = none,
 ) -> Alignment fails BadAlignment {
   alignment = Alignment {

@@ -1,4 +1,4 @@
-fn each_setting(value: F64) -> Setting { each(Setting.held(value), Setting.refined(value)) }
+fn each_treatment(value: F64) -> Treatment { each(Treatment.held(value), Treatment.refined(value)) }
 
 test "a correction that's left out is 0" {
   expect Alignment() == aligned and aligned.given() == Corrections { offset: 0.0, height: 0.0 }
@@ -7,22 +7,22 @@ test "a correction that's left out is 0" {
 }
 
 test "an offset has to lie from -10° to 10°" {
-  expect Alignment(offset: each_setting(each(10.0, -10.0))) succeeds
+  expect Alignment(offset: each_treatment(each(10.0, -10.0))) succeeds
   bad = each(10.5, -10.000001, F64.nan(), F64.infinity())
-  expect Alignment(offset: each_setting(bad)) fails :bad_offset
+  expect Alignment(offset: each_treatment(bad)) fails :bad_offset
 }
 
 test "a radius has to be positive and finite, and only a height needs one" {
   radius = each(0.0, -240.0, F64.nan(), F64.infinity())
-  expect Alignment(height: each_setting(0.1), radius: radius) fails :bad_radius
+  expect Alignment(height: each_treatment(0.1), radius: radius) fails :bad_radius
   expect Alignment(radius: radius) fails :bad_radius
   expect Alignment(height: :held(0.0)) fails :bad_radius
 }
 
 test "a height is at most a tenth of the radius, either way" {
-  expect Alignment(height: each_setting(each(-24.0, 24.0)), radius: 240.0) succeeds
+  expect Alignment(height: each_treatment(each(-24.0, 24.0)), radius: 240.0) succeeds
   bad = each(-25.0, 24.000001, F64.nan(), F64.infinity())
-  expect Alignment(height: each_setting(bad), radius: 240.0) fails :bad_height
+  expect Alignment(height: each_treatment(bad), radius: 240.0) fails :bad_height
 }
 
 test "a refusal says which of the three is wrong" {

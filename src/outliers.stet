@@ -38,7 +38,7 @@ pub fn find(unrefined: Fit) -> List<Size> {
   var suspects = List<Size>(), outliers = List<Size>(), undecided = List<Size>()
   var survey = survey_of(fit_without(unrefined, [], search_steps))
 
-  // Setting aside more than this would leave only lines that happen to agree closely.
+  // Treatment aside more than this would leave only lines that happen to agree closely.
   for round in 0..unrefined.spare_lines() / 3 {
     invariant outliers.size <= suspects.size == round
     invariant are_fitted_once(suspects, unrefined.pattern)

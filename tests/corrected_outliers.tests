@@ -15,7 +15,7 @@ fn each_refining() -> Alignment {
 }
 
 fn count_refined(alignment: Alignment) -> Int {
-  [alignment.offset, alignment.height].count(setting => setting is :refined(_))
+  [alignment.offset, alignment.height].count(one => one is :refined(_))
 }
 
 test "each refined correction takes one from the lines to spare" {
