@@ -2,6 +2,7 @@
 
 must only panic explicitly
 
+import ./alignment { Corrections }
 import ./cell { Cell }
 import ./fit { Fit }
 import ./least_squares { Problem, Unknowns }
@@ -40,19 +41,18 @@ pub fn descend(take unrefined: Fit, max_steps: Size) -> Fit {
     // The steps can follow a length off to infinity, or be lost in rounding, though there's a best
     // cell. So before it gives up, a fit tries one leap straight to that cell.
     is_stuck = not is_determined or fit.damping > most_damping
-    var target: Cell? = none
+    var target: (Cell, Corrections)? = none
     if not has_leapt and (is_stuck or taken >= steps_before_leap) {
       has_leapt = true
       match reciprocal.best_cell(fit.pattern, fit.system, fit.start) {
-        :found(cell) => target = cell
+        :found(cell, corrections) => target = (cell, corrections)
         :no_such_cell => break
         :unknown => {}
       }
     }
 
-    trial = if target is some(cell) {
-      given = fit.pattern.alignment.given()
-      fit.begin_leap(cell, given)
+    trial = if target is some((cell, corrections)) {
+      fit.begin_leap(cell, corrections)
     } else {
       if is_stuck { break }
       step = problem.solve(fit.damping)

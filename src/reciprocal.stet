@@ -3,11 +3,13 @@
 // Each line's sin²θ is linear in the metric, and its squared residual is strictly convex in sin²θ.
 // So the misfit has just one minimum among all metrics, and Newton's method finds it from anywhere.
 // If that metric is no cell's, then no cell fits best.
+//
+// Refined corrections move with the metric, and then there may be other minima far away.
 
 must only panic explicitly
 
 import math { pi }
-import ./alignment { Shift }
+import ./alignment { Corrections }
 import ./cell { Cell, System }
 import ./least_squares { Problem, dot, zeros }
 import ./pattern { Line, Metric, Pattern, misfit_of }
@@ -24,52 +26,70 @@ const negligible_shift = 1e-3
 // A number for each of the metric's six coefficients.
 type Terms = [F64; 6]
 
-// The answer is `:unknown` if the search jams against a very faint line's limit of 0° or 180°.
-pub type BestCell = found(Cell) | no_such_cell | unknown
+// The answer is `:unknown` if the search jams against a very faint line's limit of 0° or 180°, or
+// if a correction is refined and the minimum that it finds is no cell's.
+pub type BestCell = found(Cell, Corrections) | no_such_cell | unknown
+
+// Where the search stands, and a step from there.
+type Guess { metric: Metric<F64>, corrections: Corrections }
+type Move { metric: Terms, corrections: Corrections }
 
 // `start` has to have the system's ties, and a misfit.
 pub fn best_cell(pattern: Pattern, system: System, start: Cell) -> BestCell {
-  shift = pattern.alignment.shift(pattern.alignment.given())
-  var metric = pattern.metric(start)
-  for _ in 0..most_steps {
-    metric = improved(metric, shift, pattern.lines, system) else break
+  var guess = Guess { metric: pattern.metric(start), corrections: pattern.alignment.given() }
+  for _ in 0..most_steps { guess = improved(guess, pattern, system) else break }
+  if cell_with(guess.metric, pattern.wavelength) is some(cell) {
+    return :found(system.tie(cell), guess.corrections)
   }
 
-  if cell_with(metric, pattern.wavelength) is some(cell) { return :found(system.tie(cell)) }
-
-  if is_minimum(metric, shift, pattern.lines, system) { :no_such_cell } else { :unknown }
+  is_only_minimum = pattern.alignment.unknowns() == 0 and is_minimum(guess, pattern, system)
+  if is_only_minimum { :no_such_cell } else { :unknown }
 }
 
-fn is_minimum(metric: Metric<F64>, shift: Shift, lines: [Line], system: System) -> Bool {
-  next = moved(metric, newton_step(metric, shift, lines, system))
-  lines.all(line => {
+fn is_minimum(guess: Guess, pattern: Pattern, system: System) -> Bool {
+  next = guess.moved(newton_step(guess, pattern, system), 1.0)
+  pattern.lines.all(line => {
     if not line.is_fitted() { return true }
-    metric.two_theta(line) is some(angle)
-      and next.two_theta(line) is some(shifted)
+    guess.metric.two_theta(line) is some(angle)
+      and next.metric.two_theta(line) is some(shifted)
       and (shifted - angle).abs() <= negligible_shift * min(angle, 180.0 - angle)
   })
 }
 
 // Takes as much of Newton's step as lowers the misfit, or returns none if none of it does.
-fn improved(metric: Metric<F64>, shift: Shift, lines: [Line], system: System) -> Metric<F64>? {
-  misfit =
-    misfit_of(metric, shift, lines) else panic("the search only moves to metrics with a misfit")
-  var step = newton_step(metric, shift, lines, system)
+fn improved(guess: Guess, pattern: Pattern, system: System) -> Guess? {
+  misfit = guess.misfit(pattern) else panic("the search only moves to metrics with a misfit")
+  step = newton_step(guess, pattern, system)
+  var fraction = 1.0
   for _ in 0..most_halvings {
-    next = moved(metric, step)
-    if misfit_of(next, shift, lines) is some(tried) and tried < misfit { return next }
-    for edit amount in step { amount *= 0.5 }
+    next = guess.moved(step, fraction)
+    fraction *= 0.5
+    tried = next.misfit(pattern) else continue
+    if tried < misfit { return next }
+
+    // A correction bends the valley that a heavy line makes, so a long step climbs its side. A
+    // second step comes back down, where halving alone would crawl.
+    if pattern.alignment.unknowns() > 0 {
+      further = next.moved(newton_step(next, pattern, system), 1.0)
+      if further.misfit(pattern) is some(again) and again < misfit { return further }
+    }
   }
 
   none
 }
 
-fn newton_step(metric: Metric<F64>, shift: Shift, lines: [Line], system: System) -> Terms {
+fn Guess.misfit(self, pattern: Pattern) -> F64? {
+  misfit_of(@metric, pattern.alignment.shift(@corrections), pattern.lines)
+}
+
+fn newton_step(guess: Guess, pattern: Pattern, system: System) -> Move {
   directions = directions_of(system)
-  var problem = Problem.new(directions.size)
-  for line in lines {
+  shift = pattern.alignment.shift(guess.corrections)
+  var problem = Problem.new(directions.size + pattern.alignment.unknowns())
+  for line in pattern.lines {
     if not line.is_fitted() { continue }
-    degrees = metric.two_theta(line) else panic("a metric with a misfit gives each line an angle")
+    degrees =
+      guess.metric.two_theta(line) else panic("a metric with a misfit gives each line an angle")
     (angle, residual) = (degrees.to_radians(), shift.residual(line.two_theta, degrees).to_radians())
 
     // With respect to sin²θ, the squared residual's second derivative is 2 × slope² × curvature.
@@ -84,6 +104,7 @@ fn newton_step(metric: Metric<F64>, shift: Shift, lines: [Line], system: System)
       coefficients[i] = scale * slope * dot(direction, terms_of(line))
     }
 
+    pattern.alignment.put_slopes(edit coefficients, directions.size, degrees, scale * (pi / 180.0))
     problem.add(coefficients, scale * residual / curvature)
   }
 
@@ -93,7 +114,7 @@ fn newton_step(metric: Metric<F64>, shift: Shift, lines: [Line], system: System)
     for j in 0..6 { step[j] += amounts[i] * direction[j] }
   }
 
-  step
+  Move { metric: step, corrections: pattern.alignment.spread(amounts, directions.size) }
 }
 
 // Whether the fitted lines could fix every free parameter, whatever their weights. The cell's own
@@ -144,15 +165,17 @@ fn directions_of(system: System) -> List<Terms> {
   })
 }
 
-fn moved(metric: Metric<F64>, step: Terms) -> Metric<F64> {
-  Metric {
-    hh: metric.hh + step[0],
-    kk: metric.kk + step[1],
-    ll: metric.ll + step[2],
-    kl: metric.kl + step[3],
-    lh: metric.lh + step[4],
-    hk: metric.hk + step[5],
+fn Guess.moved(self, step: Move, fraction: F64) -> Guess {
+  metric = Metric {
+    hh: @metric.hh + fraction * step.metric[0],
+    kk: @metric.kk + fraction * step.metric[1],
+    ll: @metric.ll + fraction * step.metric[2],
+    kl: @metric.kl + fraction * step.metric[3],
+    lh: @metric.lh + fraction * step.metric[4],
+    hk: @metric.hk + fraction * step.metric[5],
   }
+
+  Guess { metric, corrections: @corrections + step.corrections * fraction }
 }
 
 // Inverts the metric's matrix. Only one that's positive definite is a cell's.

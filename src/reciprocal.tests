@@ -12,14 +12,15 @@ test "exact lines give back their cell, however far off its size was" {
   truth = cell_of(system)
   factor = each(0.9, 1.0, 3.0, 1e6)
   guess = Cell { ..truth, a: truth.a * factor, b: truth.b * factor, c: truth.c * factor }
-  expect best_for(system, guess, exact_lines(truth)) is :found(cell) and is_near(cell, truth, 1e-10)
+  expect best_for(system, guess, exact_lines(truth)) is :found(cell, _)
+    and is_near(cell, truth, 1e-10)
 }
 
 test "no nearby cell fits better, even with a line that's far out" (seed: Int, system: System) {
   var lines = noisy_lines(cell_of(system), seed)
   lines[seed.floor_mod(lines.size)].two_theta += 20.0
   lines.push(Line { h: 99, k: 0, l: 0, two_theta: 50.0, weight: 0.0 })
-  :found(cell) = best_for(system, cell_of(system) * 1.02, lines) else panic("no cell was found")
+  :found(cell, _) = best_for(system, cell_of(system) * 1.02, lines) else panic("no cell was found")
   fitted = lines[..lines.size - 1]
   for direction in system.directions() {
     for nudge in [-1e-4, 1e-4] {
@@ -31,6 +32,17 @@ test "no nearby cell fits better, even with a line that's far out" (seed: Int, s
 test "no cell puts 1 0 1 at a lower angle than 1 0 0" {
   lines = [Line { h: 1, k: 0, l: 0, two_theta: 14.0 }, Line { h: 1, k: 0, l: 1, two_theta: 13.0 }]
   expect best_for(:tetragonal, cell_of(:tetragonal), lines) is :no_such_cell
+}
+
+test "with a correction refined, one minimum that's no cell's doesn't rule out another" {
+  lines = [
+    Line { h: 1, k: 0, l: 0, two_theta: 14.0 },
+    Line { h: 2, k: 0, l: 0, two_theta: 28.2 },
+    Line { h: 1, k: 0, l: 1, two_theta: 13.0 },
+  ]
+
+  pattern = Pattern { wavelength: copper, lines, alignment: Alignment(offset: :refined(0.0)) }
+  expect best_cell(pattern, :tetragonal, cell_of(:tetragonal)) is :unknown
 }
 
 // Some of these metrics have an inverse that looks like a cell's, with a positive diagonal.

@@ -1,8 +1,8 @@
 // Whatever is handed in, the answer is a failure or a sound refinement, and never a panic.
 
 import random
-import ../src/samples { cell_of, copper, noisy_lines, parameters }
-import ../unitcell { Cell, Line, Options, Refinement, System, refine }
+import ../src/samples { cell_of, copper, noisy_lines, parameters, radius }
+import ../unitcell { Alignment, Cell, Line, Options, Refinement, System, Treatment, refine }
 
 fn expect_sound(refined: Refinement, lines: [Line]) {
   expect refined.cell.is_possible()
@@ -10,6 +10,15 @@ fn expect_sound(refined: Refinement, lines: [Line]) {
   if refined.errors is some(errors) {
     expect parameters(errors).all(error => error >= 0.0 and error.is_finite())
   }
+
+  expect refined.corrections.offset.is_finite() and refined.corrections.height.is_finite()
+  expect (refined.correction_errors is none) == (refined.errors is none)
+  expect (refined.volume_error is none) == (refined.errors is none)
+  if refined.correction_errors is some(errors) {
+    expect errors.offset >= 0.0 and errors.height >= 0.0
+  }
+
+  expect refined.volume() >= 0.0 and (refined.volume_error else 0.0) >= 0.0
 
   expect refined.outliers.is_sorted() and Set.of(refined.outliers).size == refined.outliers.size
   for position, line in lines {
@@ -30,12 +39,8 @@ test "any numbers at all" (system: System, cell: Cell, wavelength: F64, lines: L
 }
 
 // Generated numbers seldom get past the checks on input, so these are made to.
-test "lines that have nothing to do with the cell" (
-  seed: Int,
-  system: System,
-  reject_outliers: Bool,
-) {
-  var rng = random.new(seed), lines = List<Line>()
+fn unrelated_lines(edit rng: random.Rng) -> List<Line> {
+  var lines = List<Line>()
   spread = [0.0, 2.0, 100.0][rng.below(3)]
   for _ in 0..rng.between(1, 16) {
     (h, k, l) = (rng.between(1, 2), rng.between(-2, 2), rng.between(-2, 2))
@@ -43,6 +48,16 @@ test "lines that have nothing to do with the cell" (
     lines.push(Line { h, k, l, two_theta: 1e-9 + 179.999 * rng.float(), weight })
   }
 
+  lines
+}
+
+test "lines that have nothing to do with the cell" (
+  seed: Int,
+  system: System,
+  reject_outliers: Bool,
+) {
+  var rng = random.new(seed)
+  lines = unrelated_lines(edit rng)
   refined = refine(system, cell_of(system), copper, lines, Options {
     reject_outliers,
   }) catch failure {
@@ -51,6 +66,53 @@ test "lines that have nothing to do with the cell" (
   }
 
   expect_sound(refined, lines)
+}
+
+test "any corrections at all" (
+  seed: Int,
+  system: System,
+  offset: Treatment?,
+  height: Treatment?,
+  any_radius: F64?,
+) {
+  alignment = Alignment(offset, height, any_radius) catch _ { return }
+  lines = noisy_lines(cell_of(system), seed)
+  refined = refine(
+    system,
+    cell_of(system),
+    copper,
+    lines,
+    alignment: alignment,
+  ) catch :not_converged {
+    return
+  }
+
+  expect_sound(refined, lines)
+}
+
+test "corrections, and lines that have nothing to do with the cell" (
+  seed: Int,
+  system: System,
+  refines_offset: Bool,
+  refines_height: Bool,
+) {
+  var rng = random.new(seed)
+  (offset, height) = (20.0 * rng.float() - 10.0, 48.0 * rng.float() - 24.0)
+  alignment = Alignment(
+    offset: if refines_offset { :refined(offset) } else { :held(offset) },
+    height: if refines_height { :refined(height) } else { :held(height) },
+    radius: radius,
+  )
+
+  lines = unrelated_lines(edit rng)
+  refined = refine(system, cell_of(system), copper, lines, alignment: alignment) catch failure {
+    expect failure is :undetermined | :not_converged
+    return
+  }
+
+  expect_sound(refined, lines)
+  expect refines_offset or refined.corrections.offset == offset
+  expect refines_height or refined.corrections.height == height
 }
 
 test "a rough start and misindexed lines still lead to the true cell" (seed: Int, system: System) {
