@@ -7,7 +7,7 @@ pub module
 
 must only panic explicitly
 
-import ./src/alignment as alignments
+import ./src/alignment as alignments { keeps_held }
 import ./src/cell as cells { has_symmetry }
 import ./src/errors { standard_errors }
 import ./src/fit as fits { Fit, is_descent, state_after }
@@ -104,6 +104,24 @@ pub fn refine(
   claim if succeeds {
     every step in result.steps { step.cell.is_possible() and has_symmetry(step.cell, system) }
   }
+
+  // A correction that's held, or left out, never moves and has no error.
+  claim if succeeds { keeps_held(result.corrections, alignment) }
+  claim if succeeds {
+    every step in result.steps { keeps_held(step.corrections, alignment) }
+  }
+
+  claim if succeeds and result.correction_errors is some(spread) {
+    (alignment.offset is :refined(_) or spread.offset == 0.0)
+      and (alignment.height is :refined(_) or spread.height == 0.0)
+  }
+
+  // The corrections and the volume have errors just when the cell does.
+  claim if succeeds {
+    (result.correction_errors is none) == (result.errors is none)
+  }
+
+  claim if succeeds { (result.volume_error is none) == (result.errors is none) }
 
   claim if succeeds { result.steps.size <= options.max_steps }
   claim if succeeds {

@@ -43,6 +43,9 @@ pub type Alignment {
   // While the height is 0, any radius will do.
   pub readonly radius: F64 = 1.0,
 }
+  claim -10.0 <= @offset.value() <= 10.0
+  claim 0.0 < @radius < F64.infinity()
+  claim @height.value().abs() <= @radius / 10.0
 
 pub const aligned = Alignment {}
 
@@ -51,21 +54,47 @@ pub fn Alignment.new(
   height: Treatment? = none,
   radius: F64? = none,
 ) -> Alignment fails BadAlignment {
-  alignment = Alignment {
+  spec has_bad_offset = offset is some(given) and not -10.0 <= given.value() <= 10.0
+  spec has_bad_radius = if radius is some(given) {
+    not 0.0 < given < F64.infinity()
+  } else {
+    height is not none
+  }
+
+  spec has_bad_height =
+    height is some(given) and radius is some(size) and not given.value().abs() <= size / 10.0
+
+  claim fails == (has_bad_offset or has_bad_radius or has_bad_height)
+  claim if fails :bad_offset { has_bad_offset }
+  claim if fails :bad_radius { has_bad_radius }
+  claim if fails :bad_height { has_bad_height }
+  claim if succeeds { identical(result.offset, offset else :held(0.0)) }
+  claim if succeeds { identical(result.height, height else :held(0.0)) }
+  claim if succeeds and radius is some(given) { identical(result.radius, given) }
+
+  if offset is some(given) and not given.value().abs() <= most_offset { fail :bad_offset }
+  if radius is some(given) and not is_length(given) { fail :bad_radius }
+  if height is some(given) {
+    limit = (radius else fail :bad_radius) / 10.0
+    if not given.value().abs() <= limit { fail :bad_height }
+  }
+
+  Alignment {
     offset: offset else aligned.offset,
     height: height else aligned.height,
     radius: radius else aligned.radius,
   }
-
-  if not alignment.offset.value().abs() <= most_offset { fail :bad_offset }
-  if not is_length(alignment.radius) or (height is not none and radius is none) { fail :bad_radius }
-  if not alignment.height.value().abs() <= alignment.radius / 10.0 { fail :bad_height }
-  alignment
 }
 
 // The corrections that a fit starts from.
 pub fn Alignment.given(self) -> Corrections {
   Corrections { offset: @offset.value(), height: @height.value() }
+}
+
+// Whether each correction that's held is exactly at its value.
+pub spec fn keeps_held(corrections: Corrections, alignment: Alignment) -> Bool {
+  (if alignment.offset is :held(value) { identical(corrections.offset, value) } else { true })
+    and (if alignment.height is :held(value) { identical(corrections.height, value) } else { true })
 }
 
 // Returns the corrections with each one that's held put back at its value.

@@ -2,7 +2,7 @@
 
 must only panic explicitly
 
-import ./alignment { Corrections }
+import ./alignment { Corrections, keeps_held }
 import ./cell { Cell, System, has_symmetry }
 import ./least_squares { Unknowns }
 import ./pattern { Pattern, are_finite }
@@ -42,6 +42,8 @@ pub unique type Fit {
   claim @cell.is_possible() and has_symmetry(@cell, @system)
   claim identical(@pattern.misfit(@cell, @corrections), some(@misfit))
   claim every step in @steps { has_symmetry(step.cell, @system) }
+  claim keeps_held(@corrections, @pattern.alignment)
+  claim every step in @steps { keeps_held(step.corrections, @pattern.alignment) }
   claim identical(@pattern.misfit(@start, @pattern.alignment.given()), some(@starting_misfit))
   claim are_finite(@pattern.lines)
   claim 0.0 <= @misfit <= @starting_misfit
@@ -82,6 +84,7 @@ pub unique type Trial { fit: Fit, cell: Cell, corrections: Corrections, misfit: 
   claim if @misfit is not none {
     @cell.is_possible()
       and has_symmetry(@cell, @fit.system)
+      and keeps_held(@corrections, @fit.pattern.alignment)
       and identical(@fit.pattern.misfit(@cell, @corrections), @misfit)
   }
 

@@ -139,16 +139,23 @@ fn those_that_disagree(suspects: [Size], pattern: Pattern, rest: Fit) -> List<Si
 
   // The worst of many lines is bound to look unlikely, so they share the chance between them.
   chance = false_alarm_chance / F64(pattern.lines.count(line => line.is_fitted()))
-  suspects.filter(suspect => {
+
+  var disagreeing = List<Size>()
+  for done, suspect in suspects {
+    invariant are_fitted_once(disagreeing, pattern) and disagreeing.size <= done
+    invariant every position in disagreeing { suspects[..done].has(position) }
+
     line = pattern.lines[suspect]
     if metric.two_theta(line) is some(angle)
         and shift.residual(line.two_theta, angle).abs() <= least_outlier {
-      return false
+      continue
     }
 
     t = deviation(line, rest, problem) / scatter.sqrt()
-    student.tail(t, spare_lines) < chance
-  })
+    if student.tail(t, spare_lines) < chance { disagreeing.push(suspect) }
+  }
+
+  disagreeing
 }
 
 // How many standard errors a line lies from where the fit of the rest predicts it, if the scatter

@@ -54,7 +54,8 @@ pub fn Pattern.residuals(self, cell: Cell, corrections: Corrections) -> List<F64
   @lines.map(line => metric.two_theta(line).map(angle => shift.residual(line.two_theta, angle)))
 }
 
-// Returns the sum of weight × residual², or none if the cell gives a fitted line no angle.
+// Returns the sum of weight × residual², or none if a fitted line has no angle, because it's out of
+// reach or the corrections aren't numbers.
 pub fn Pattern.misfit(self, cell: Cell, corrections: Corrections) -> F64? {
   misfit_of(@metric(cell), @alignment.shift(corrections), @lines)
 }
@@ -68,10 +69,9 @@ pub fn misfit_of(metric: Metric<F64>, shift: Shift, lines: [Line]) -> F64? {
 
     if not line.is_fitted() { continue }
     angle = try metric.two_theta(line)
-    prove not angle.is_nan()
     residual = shift.residual(line.two_theta, angle)
-    prove if are_finite(lines) { line.two_theta.is_finite() and line.weight.is_finite() }
-    prove if are_finite(lines) { not residual.is_nan() }
+    if residual.is_nan() { return none }
+    prove if are_finite(lines) { line.weight.is_finite() }
     prove if are_finite(lines) { line.weight * residual * residual >= 0.0 }
     total += line.weight * residual * residual
   }
