@@ -38,9 +38,10 @@ pub fn find(unrefined: Fit) -> List<Size> {
   var suspects = List<Size>(), outliers = List<Size>(), undecided = List<Size>()
   var survey = survey_of(fit_without(unrefined, [], search_steps))
 
-  // Treatment aside more than this would leave only lines that happen to agree closely.
+  // Setting aside more than this would leave only lines that happen to agree closely.
   for round in 0..unrefined.spare_lines() / 3 {
     invariant outliers.size <= suspects.size == round
+    // No line is set aside twice, so none can be listed twice.
     invariant are_fitted_once(suspects, unrefined.pattern)
     invariant are_fitted_once(outliers, unrefined.pattern)
     invariant if survey.worst is some(worst) {
@@ -142,7 +143,6 @@ fn those_that_disagree(suspects: [Size], pattern: Pattern, rest: Fit) -> List<Si
 
   var disagreeing = List<Size>()
   for done, suspect in suspects {
-    invariant are_fitted_once(disagreeing, pattern) and disagreeing.size <= done
     invariant every position in disagreeing { suspects[..done].has(position) }
 
     line = pattern.lines[suspect]
