@@ -41,6 +41,7 @@ pub fn find(unrefined: Fit) -> List<Size> {
   // Setting aside more than this would leave only lines that happen to agree closely.
   for round in 0..unrefined.spare_lines() / 3 {
     invariant outliers.size <= suspects.size == round
+
     // No line is set aside twice, so none can be listed twice.
     invariant are_fitted_once(suspects, unrefined.pattern)
     invariant are_fitted_once(outliers, unrefined.pattern)
