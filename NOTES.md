@@ -2,6 +2,7 @@
 
 ## Open questions about the spec
 - A program that asks for no correction has to run unedited, but `Refinement` and `Step` have to give more. A pattern that names every field of one of them, with no `..`, now needs the `..`. Nothing else does: the new fields have defaults, and bad corrections have a failure type of their own, so a `match` on `Failure` is still complete.
+- What's the best fit to a line that the corrections take below 0° or past 180°? No cell can explain it, and the misfit may then have more than one minimum, even with the corrections held. Such a line is judged like any other, and is usually rejected. If it's kept, the fit may only be one that no small change improves, against rule 5. Refusing the line would mend that, but the ticket lists no such refusal.
 
 ## Rules that must always hold
 1. Every trial step is accepted or reverted before the next begins, and a reverted step leaves my cell and my corrections exactly as they were.
@@ -24,12 +25,13 @@
 - A given offset lies from −10° to 10°, a radius is positive and finite, and a given height is at most a tenth of it either way. They're checked in that order, and before any line is. A height with no radius is a bad radius, and a radius with no height is still checked. Refined values may pass the limits.
 - Each refined correction counts as a free parameter: in whether the lines fix everything, in the errors, and in how many lines may be rejected.
 - A well-spread pattern reaches its best fit from a cell 2% out and corrections of 0, when each truly shifts it by up to 0.5°.
-- Every call gives the cell's volume. It and the corrections have errors just when the cell does, and a correction that isn't refined has an error of 0.
+- Every call gives the cell's volume. It and the corrections have errors just when the cell does, and a correction that isn't refined has an error of 0. A volume that's too large for an F64 is infinite.
 - One bad line fails the whole call, even if its weight is 0. But a line of weight 0 may be out of reach.
 - A line's 2θ is at least 1e-20°, and less than 180°. Its weight is 0, or from 1e-100 to 1e100. That's so that the misfit can neither overflow nor vanish.
 - A trial cell is reverted if its misfit is only equal, if it encloses no volume, or if a fitted line can't diffract in it.
+- The leap can miss too, where weights differ by about 1e8 or more, the best cell is all but flat, or the lines barely fix a refined correction. The call then says `:not_converged`.
 - The damping starts at 0.001. It's multiplied by 10 after a reverted step, and divided by 10 after an accepted one, down to 1e-24.
-- A fit that's stuck, or hasn't converged in 50 steps, tries one undamped leap to the best cell, which it finds through the reciprocal metric. That's reported as a trial step with a damping of 1e-24, and the damping goes on from there. If the metric shows that no cell fits best, the fit ends.
+- A fit that's stuck, or hasn't converged in 50 steps, tries one undamped leap to the best cell, which it finds through the reciprocal metric. That's reported as a trial step with a damping of 1e-24, and the damping goes on from there. Refined corrections leap with the cell. If none is refined, and the metric shows that no cell fits best, the fit ends.
 - A fit has converged when no step could gain more than the misfit's rounding. A start that's already there gives no steps.
 - `max_steps` counts the accepted and reverted steps of the reported fit. If that runs out, the call fails with `:not_converged`, so the limit never changes what a call returns.
 - Each fit that looks for outliers may take 500 steps, whatever `max_steps` is. If it runs out, it's taken to have no best cell, and no line is rejected on its word.
