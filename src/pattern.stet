@@ -99,6 +99,7 @@ pub fn Pattern.equations(
   directions = system.directions()
 
   var equations = List<Equation>()
+  equations.reserve(@lines.size)
   for position, line in @lines {
     if not line.is_fitted() { continue }
     angle = metric.two_theta(line) else panic("a cell with a misfit gives each line an angle")
