@@ -130,7 +130,7 @@ The proofs stop short of the arithmetic. They take the formulas for angles, corr
 
 ## What's checked at run time
 - A cell is returned only if the lines fix it, and no further step could gain more than the misfit's rounding. That's checked on every call, and the check itself is only tested.
-- A misfit is never NaN. A trial whose residuals would be is reverted.
+- No misfit is NaN, since a trial that gives a line a residual of NaN is reverted.
 - A few internal assumptions would panic if they were wrong, such as that a cell with a misfit gives each fitted line an angle.
 
 ## What's only tested
