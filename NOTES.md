@@ -1,30 +1,34 @@
 # Notes
 
 ## Open questions about the spec
-- A program that asks for no correction has to run unedited, but `Refinement` and `Step` have to give more. A pattern that names every field of one of them, with no `..`, now needs the `..`. Nothing else does: the new fields have defaults, and bad corrections have a failure type of their own, so a `match` on `Failure` is still complete.
-- What's the best fit to a line that the corrections take below 0° or past 180°? No cell can explain it, and the misfit may then have more than one minimum, even with the corrections held. Such a line is judged like any other, and is usually rejected. If it's kept, the fit may only be one that no small change improves, against rule 5. Refusing the line would mend that, but the ticket lists no such refusal.
+None.
 
 ## Rules that must always hold
 1. Every trial step is accepted or reverted before the next begins, and a reverted step leaves my cell and my corrections exactly as they were.
 2. My crystal system's ties hold exactly after every step, such as a = b and γ = 120° in a hexagonal cell.
 3. The misfit never rises from one accepted step to the next.
 4. A line whose three indices are all zero is refused.
-5. The cell that I get is the best fit to the lines that were kept, and the misfit, errors and residuals are that cell's. If there's no such cell, I'm told so. If I refine a correction from a wild start, it may only be a fit that no small change improves.
+5. The cell that I get is the best fit to the lines that were kept, and the misfit, errors and residuals are that cell's. If there's no such cell, I'm told so. It may only be a fit that no small change improves if I refine a correction or hold a parameter from a wild start, or if a line is kept that the corrections take below 0° or past 180°.
 6. No line is left out without my being told.
 7. A correction that I hold never moves.
 8. Adding the same amount to every angle and to the given offset changes only the offset, but for rounding: not the cell, the errors or the outliers.
-9. A program that asks for no correction runs unedited, and gets the answers that it got before there were corrections, as quickly.
+9. A program that asks for no correction runs unedited, and gets the answers that it got before there were corrections, as quickly. But one that names every field of a result may need an edit when results gain a field.
+10. A parameter that I hold never moves, not even by rounding.
+11. A program that holds no parameter runs unedited, and gets the answers that it got before parameters could be held, as quickly.
 
 ## Other rules
 - There's one wavelength for the whole pattern, and a line's angle is 2θ, in degrees.
-- An outlier is a line that disagrees with the rest by more than their scatter can explain, at a level of 1% for the whole pattern. It's judged by a fit of the others with the same corrections held or refined.
+- An outlier is a line that disagrees with the rest by more than their scatter can explain, at a level of 1% for the whole pattern. It's judged by a fit of the others with the same parameters held, and the same corrections held or refined.
 - The search for outliers sets lines aside one at a time. It needn't resist several bad lines that agree, or be fast for thousands of lines.
 - The reported steps are those of the final fit, from the starting cell and the given corrections, to the lines that were kept. The fits that looked for outliers obey the same rules, and aren't reported.
 - A fitted line that can't diffract in the starting cell fails the call. So a good line at 170° fails a start that's 0.4% too small. Whether a line can diffract depends on the cell alone, and not on the corrections.
 - A line's calculated angle is its Bragg 2θ + z + (360/π) × (s/R) × cos θ. The offset z and the height s are each left out, held or refined.
 - A given offset lies from −10° to 10°, a radius is positive and finite, and a given height is at most a tenth of it either way. They're checked in that order, and before any line is. A height with no radius is a bad radius, and a radius with no height is still checked. Refined values may pass the limits.
-- Each refined correction counts as a free parameter: in whether the lines fix everything, in the errors, and in how many lines may be rejected.
-- A well-spread pattern reaches its best fit from a cell 2% out and corrections of 0, when each truly shifts it by up to 0.5°.
+- A line that the corrections take below 0° or past 180° isn't refused. It's judged like any other, and is usually rejected.
+- Any of a, b, c, α, β and γ may be held at its starting value, and then has an error of 0. Holding one holds those that are tied to it. Naming one twice, or naming an angle that the system fixes, changes nothing.
+- The free parameters are those of the cell that are still refined, and the refined corrections. Only they count in whether the lines fix everything, in the errors, the volume's too, and in how many lines may be rejected.
+- With no free parameter, a call takes no step, and still gives the misfit, residuals and outliers. With no fitted line, it fails as `:undetermined`.
+- A well-spread pattern reaches its best fit from a cell 2% out and corrections of 0, when each truly shifts it by up to 0.5°. That goes for the best fit around any held parameters too.
 - Every call gives the cell's volume. It and the corrections have errors just when the cell does, and a correction that isn't refined has an error of 0. A volume that's too large for an F64 is infinite.
 - One bad line fails the whole call, even if its weight is 0. But a line of weight 0 may be out of reach.
 - A line's 2θ is at least 1e-20°, and less than 180°. Its weight is 0, or from 1e-100 to 1e100. That's so that the misfit can neither overflow nor vanish.
