@@ -101,7 +101,13 @@ pub fn System.directions(self) -> List<Cell> {
 pub fn System.spread(self, amounts: [F64]) -> Cell {
   require amounts.size >= 6
 
+  spread_along(@directions(), amounts)
+}
+
+pub fn spread_along(directions: [Cell], amounts: [F64]) -> Cell {
+  require amounts.size >= directions.size
+
   var total = zero
-  for position, direction in @directions() { total += direction * amounts[position] }
+  for position, direction in directions { total += direction * amounts[position] }
   total
 }

@@ -4,6 +4,7 @@ import math { pi }
 import random
 import ./alignment { Corrections }
 import ./cell { Cell, System }
+import ./constraints { Parameter }
 import ./pattern { Line }
 
 // The wavelength of Cu Kα1, in ångströms.
@@ -109,4 +110,31 @@ pub fn parameters(cell: Cell) -> [F64; 6] {
 
 pub fn is_near(cell: Cell, other: Cell, tolerance: F64) -> Bool {
   parameters(cell - other).all(difference => difference.abs() <= tolerance)
+}
+
+// One of the 64 ways to choose parameters to hold.
+pub fn choice_of(bits: Int) -> List<Parameter> {
+  Parameter.all.filter(parameter => (bits >> Int(parameter)) & 1 == 1)
+}
+
+// The groups of parameters that are still refined. Those in a group move as one.
+fn model_free_groups(system: System, held: [Parameter]) -> List<List<Parameter>> {
+  groups: List<List<Parameter>> = match system {
+    :cubic => [[:a, :b, :c]]
+    :tetragonal | :hexagonal => [[:a, :b], [:c]]
+    :orthorhombic => [[:a], [:b], [:c]]
+    :rhombohedral => [[:a, :b, :c], [:alpha, :beta, :gamma]]
+    :monoclinic => [[:a], [:b], [:c], [:beta]]
+    :triclinic => [[:a], [:b], [:c], [:alpha], [:beta], [:gamma]]
+  }
+
+  groups.filter(group => not group.any(parameter => held.has(parameter)))
+}
+
+// Each of those groups, as a cell with a 1 for its members and a 0 for the rest.
+pub fn model_directions(system: System, held: [Parameter]) -> List<Cell> {
+  model_free_groups(system, held).map(group => {
+    marks = Parameter.all.map(parameter => if group.has(parameter) { 1.0 } else { 0.0 })
+    Cell { a: marks[0], b: marks[1], c: marks[2], alpha: marks[3], beta: marks[4], gamma: marks[5] }
+  })
 }

@@ -1,0 +1,65 @@
+// Which of a cell's parameters a fit may move, given its system's ties and those that are held.
+
+must only panic explicitly
+
+import ./cell { Cell, System, spread_along }
+
+pub type Parameter = a | b | c | alpha | beta | gamma
+
+internal fn Parameter.in_cell(self, cell: Cell) -> F64 {
+  match self {
+    :a => cell.a
+    :b => cell.b
+    :c => cell.c
+    :alpha => cell.alpha
+    :beta => cell.beta
+    :gamma => cell.gamma
+  }
+}
+
+// `held` is as the caller gave it, so it may have repeats, or angles that the system fixes anyway.
+pub data Constraints { system: System, held: List<Parameter> = [] }
+
+// The system's directions that move no held parameter. There's one for each free parameter.
+pub fn Constraints.directions(self) -> List<Cell> {
+  claim result.size <= 6
+
+  var directions = @system.directions()
+  directions.retain(direction => not @forbids(direction))
+  directions
+}
+
+fn Constraints.forbids(self, direction: Cell) -> Bool {
+  @held.any(parameter => parameter.in_cell(direction) != 0.0)
+}
+
+// Spreads an amount for each free parameter over the parameters that move with it.
+pub fn Constraints.spread(self, amounts: [F64]) -> Cell {
+  require amounts.size >= 6
+
+  spread_along(@directions(), amounts)
+}
+
+// Returns the cell with each parameter that's held, or tied to one that is, as it is in `fixed`.
+pub fn Constraints.hold(self, cell: Cell, fixed: Cell) -> Cell {
+  Cell {
+    a: if @holds(:a) { fixed.a } else { cell.a },
+    b: if @holds(:b) { fixed.b } else { cell.b },
+    c: if @holds(:c) { fixed.c } else { cell.c },
+    alpha: if @holds(:alpha) { fixed.alpha } else { cell.alpha },
+    beta: if @holds(:beta) { fixed.beta } else { cell.beta },
+    gamma: if @holds(:gamma) { fixed.gamma } else { cell.gamma },
+  }
+}
+
+fn Constraints.holds(self, parameter: Parameter) -> Bool {
+  @held.any(named => source_of(@system, named) == source_of(@system, parameter))
+}
+
+// The parameter that a system's ties copy this one from.
+table source_of(system: System, parameter: Parameter) -> Parameter {
+  :cubic or :rhombohedral   | :b or :c        => :a
+  :tetragonal or :hexagonal | :b              => :a
+  :rhombohedral             | :beta or :gamma => :alpha
+  _                         | _               => parameter
+}
