@@ -9,6 +9,7 @@ must only panic explicitly
 
 import ./src/alignment as alignments { keeps_held }
 import ./src/cell as cells { has_symmetry }
+import ./src/constraints { Constraints }
 import ./src/errors { standard_errors }
 import ./src/fit as fits { Fit, is_descent, state_after }
 import ./src/input
@@ -190,8 +191,9 @@ pub fn refine(
   claim if succeeds { 3 * result.outliers.size <= max(spare_lines, 0) }
   claim if succeeds and not options.reject_outliers { result.outliers.is_empty() }
 
-  unrefined = input.checked_fit(system, start, wavelength, lines, alignment)
-  if not reciprocal.can_determine(unrefined.pattern, system, start) { fail :undetermined }
+  constraints = Constraints { system }
+  unrefined = input.checked_fit(constraints, start, wavelength, lines, alignment)
+  if not reciprocal.can_determine(unrefined.pattern, constraints, start) { fail :undetermined }
   if not marquardt.linearize(unrefined).problem.is_determined() { fail :undetermined }
 
   outliers: List<Size> = if options.reject_outliers { screening.find(unrefined) } else { [] }

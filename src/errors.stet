@@ -24,10 +24,10 @@ pub fn standard_errors(fit: Fit) -> Errors? {
     relative[i] = (problem.variance(parameter) * fit.misfit / F64(spare_lines)).sqrt()
   }
 
-  volume_variance = problem.variance(relative_slopes(fit.cell, fit.system))
+  volume_variance = problem.variance(relative_slopes(fit.cell, fit.constraints))
   Errors {
-    cell: fit.cell * fit.system.spread(relative),
-    corrections: fit.pattern.alignment.spread(relative, fit.system.directions().size),
+    cell: fit.cell * fit.constraints.spread(relative),
+    corrections: fit.pattern.alignment.spread(relative, fit.constraints.directions().size),
     volume: volume(fit.cell) * (volume_variance * fit.misfit / F64(spare_lines)).sqrt(),
   }
 }

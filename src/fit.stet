@@ -3,7 +3,8 @@
 must only panic explicitly
 
 import ./alignment { Corrections, keeps_held }
-import ./cell { Cell, System, has_symmetry }
+import ./cell { Cell, has_symmetry }
+import ./constraints { Constraints }
 import ./least_squares { Unknowns }
 import ./pattern { Pattern, are_finite }
 
@@ -28,7 +29,7 @@ pub data Step {
 // A Fit can't be copied, and a Trial holds it until the trial is finished. So no second trial can
 // begin before then.
 pub unique type Fit {
-  pub readonly system: System,
+  pub readonly constraints: Constraints,
   pub readonly pattern: Pattern,
   pub readonly start: Cell,
   pub readonly starting_misfit: F64,
@@ -38,10 +39,10 @@ pub unique type Fit {
   pub readonly damping: F64 = first_damping,
   pub readonly steps: List<Step> = [],
 }
-  claim @start.is_possible() and has_symmetry(@start, @system)
-  claim @cell.is_possible() and has_symmetry(@cell, @system)
+  claim @start.is_possible() and has_symmetry(@start, @constraints.system)
+  claim @cell.is_possible() and has_symmetry(@cell, @constraints.system)
   claim identical(@pattern.misfit(@cell, @corrections), some(@misfit))
-  claim every step in @steps { has_symmetry(step.cell, @system) }
+  claim every step in @steps { has_symmetry(step.cell, @constraints.system) }
   claim keeps_held(@corrections, @pattern.alignment)
   claim every step in @steps { keeps_held(step.corrections, @pattern.alignment) }
   claim identical(@pattern.misfit(@start, @pattern.alignment.given()), some(@starting_misfit))
@@ -58,23 +59,25 @@ pub unique type Fit {
   )
 
 // Returns none if the starting cell gives a fitted line no angle.
-pub fn Fit.new(system: System, start: Cell, take pattern: Pattern) -> Fit? {
-  proved require start.is_possible() and has_symmetry(start, system)
+pub fn Fit.new(take constraints: Constraints, start: Cell, take pattern: Pattern) -> Fit? {
+  proved require start.is_possible() and has_symmetry(start, constraints.system)
   proved require are_finite(pattern.lines)
 
   corrections = pattern.alignment.given()
   misfit = try pattern.misfit(start, corrections)
-  Fit { system, pattern, start, starting_misfit: misfit, cell: start, corrections, misfit }
+  Fit { constraints, pattern, start, starting_misfit: misfit, cell: start, corrections, misfit }
 }
 
 // Returns a new fit at the starting cell, in which the lines at these positions have no weight.
 pub fn Fit.restarted_without(self, left_out: [Size]) -> Fit {
-  Fit.new(@system, @start, @pattern.without(left_out))
+  Fit.new(@constraints, @start, @pattern.without(left_out))
     else panic("the lines that remain were within reach before")
 }
 
 // How many free parameters there are, counting the refined corrections.
-pub fn Fit.unknowns(self) -> Unknowns { @system.directions().size + @pattern.alignment.unknowns() }
+pub fn Fit.unknowns(self) -> Unknowns {
+  @constraints.directions().size + @pattern.alignment.unknowns()
+}
 
 // The degrees of freedom: how many more fitted lines there are than free parameters.
 pub fn Fit.spare_lines(self) -> Int { @pattern.lines.count(line => line.is_fitted()) - @unknowns() }
@@ -83,7 +86,7 @@ pub fn Fit.spare_lines(self) -> Int { @pattern.lines.count(line => line.is_fitte
 pub unique type Trial { fit: Fit, cell: Cell, corrections: Corrections, misfit: F64? } must finish
   claim if @misfit is not none {
     @cell.is_possible()
-      and has_symmetry(@cell, @fit.system)
+      and has_symmetry(@cell, @fit.constraints.system)
       and keeps_held(@corrections, @fit.pattern.alignment)
       and identical(@fit.pattern.misfit(@cell, @corrections), @misfit)
   }
@@ -104,7 +107,7 @@ pub fn Fit.begin_leap(take self, cell: Cell, corrections: Corrections) -> Trial 
 }
 
 fn trial_of(take fit: Fit, proposed: Cell, adjusted: Corrections) -> Trial {
-  cell = fit.system.tie(proposed)
+  cell = fit.constraints.system.tie(proposed)
   corrections = fit.pattern.alignment.hold(adjusted)
   misfit = if cell.is_possible() { fit.pattern.misfit(cell, corrections) } else { none }
   Trial { fit, cell, corrections, misfit }

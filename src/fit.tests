@@ -1,4 +1,5 @@
 import ./alignment { Alignment, aligned }
+import ./cell { System }
 import ./samples { cell_of, copper, exact_lines, radius }
 
 const ones = Cell { a: 1.0, b: 1.0, c: 1.0, alpha: 1.0, beta: 1.0, gamma: 1.0 }
@@ -9,7 +10,7 @@ fn swollen_fit(system: System, alignment: Alignment = aligned) -> Fit {
   start = system.tie(truth * 1.02)
   if not start.is_possible() { panic("the sample cells are far from flat") }
   pattern = Pattern { wavelength: copper, lines: exact_lines(truth), alignment }
-  Fit.new(system, start, pattern) else panic("the sample lines are at low angles")
+  Fit.new(Constraints { system }, start, pattern) else panic("the sample lines are at low angles")
 }
 
 test "an accepted step moves the cell, keeps its ties and lowers the damping" {

@@ -3,7 +3,8 @@
 must only panic explicitly
 
 import ./alignment { Alignment }
-import ./cell { Cell, System, has_symmetry, is_length }
+import ./cell { Cell, has_symmetry, is_length }
+import ./constraints { Constraints }
 import ./fit { Fit }
 import ./pattern { Line, Pattern }
 
@@ -43,14 +44,17 @@ Failure is Shown {
 }
 
 pub fn checked_fit(
-  system: System,
+  constraints: Constraints,
   start: Cell,
   wavelength: F64,
   lines: [Line],
   alignment: Alignment,
 ) -> Fit fails Failure {
   claim if lines.any(line => line.h == 0 and line.k == 0 and line.l == 0) { fails }
-  claim if succeeds { result.system == system and identical(result.start, start) }
+  claim if succeeds {
+    identical(result.constraints, constraints) and identical(result.start, start)
+  }
+
   claim if succeeds {
     identical(result.pattern, Pattern { wavelength, lines: copy lines, alignment })
   }
@@ -67,12 +71,12 @@ pub fn checked_fit(
   if not start.is_possible() { fail :impossible_cell }
 
   // Tying it here would hide a wrong choice of system, or of a monoclinic cell's unique axis.
-  if system.tie(start) != start { fail :broken_ties }
+  if constraints.system.tie(start) != start { fail :broken_ties }
 
   pattern = Pattern { wavelength, lines: copy lines, alignment }
   for position, residual in pattern.residuals(start, alignment.given()) {
     if residual is none and lines[position].is_fitted() { fail :out_of_reach(position) }
   }
 
-  Fit.new(system, start, pattern) else panic("every fitted line is within reach")
+  Fit.new(constraints, start, pattern) else panic("every fitted line is within reach")
 }

@@ -22,14 +22,16 @@ const steps_before_leap = 50
 // Takes trial steps until the fit has converged, can go no further, or has taken `max_steps`.
 pub fn descend(take unrefined: Fit, max_steps: Size) -> Fit {
   claim terminates
-  claim result.system == old unrefined.system and identical(result.start, old unrefined.start)
+  claim identical(result.constraints, old unrefined.constraints)
+    and identical(result.start, old unrefined.start)
   claim identical(result.pattern, old unrefined.pattern)
   claim result.steps.size <= old unrefined.steps.size + max_steps
 
   var fit = take unrefined, has_leapt = false
   for taken in 0..max_steps {
     // The prover can find these itself, but only by a long search.
-    invariant fit.system == old unrefined.system and identical(fit.start, old unrefined.start)
+    invariant identical(fit.constraints, old unrefined.constraints)
+      and identical(fit.start, old unrefined.start)
     invariant identical(fit.pattern, old unrefined.pattern)
     invariant fit.steps.size == old unrefined.steps.size + taken
 
@@ -44,7 +46,7 @@ pub fn descend(take unrefined: Fit, max_steps: Size) -> Fit {
     var target: (Cell, Corrections)? = none
     if not has_leapt and (is_stuck or taken >= steps_before_leap) {
       has_leapt = true
-      match reciprocal.best_cell(fit.pattern, fit.system, fit.start) {
+      match reciprocal.best_cell(fit.pattern, fit.constraints, fit.start) {
         :found(cell, corrections) => target = (cell, corrections)
         :no_such_cell => break
         :unknown => {}
@@ -56,8 +58,8 @@ pub fn descend(take unrefined: Fit, max_steps: Size) -> Fit {
     } else {
       if is_stuck { break }
       step = problem.solve(fit.damping)
-      change = fit.system.spread(step)
-      adjustment = fit.pattern.alignment.spread(step, fit.system.directions().size)
+      change = fit.constraints.spread(step)
+      adjustment = fit.pattern.alignment.spread(step, fit.constraints.directions().size)
       fit.begin_trial(change, adjustment)
     }
 
@@ -76,7 +78,7 @@ pub fn has_converged(fit: Fit) -> Bool {
 pub data Linearized { equations: List<Equation>, problem: Problem }
 
 pub fn linearize(fit: Fit) -> Linearized {
-  equations = fit.pattern.equations(fit.cell, fit.corrections, fit.system)
+  equations = fit.pattern.equations(fit.cell, fit.corrections, fit.constraints)
   problem = problem_of(equations, fit.unknowns())
   Linearized { equations, problem }
 }

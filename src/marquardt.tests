@@ -1,4 +1,5 @@
 import ./cell { System }
+import ./constraints { Constraints }
 import ./pattern { Line, Pattern }
 import ./samples { cell_of, copper, exact_line, exact_lines, is_near, model_misfit, noisy_lines }
 
@@ -6,7 +7,8 @@ fn descended(system: System, guess: Cell, lines: [Line], max_steps: Size = 200) 
   start = system.tie(guess)
   if not start.is_possible() { panic("the test's cell is impossible") }
   pattern = Pattern { wavelength: copper, lines: copy lines }
-  descend(Fit.new(system, start, pattern) else panic("a test's line is out of reach"), max_steps)
+  fit = Fit.new(Constraints { system }, start, pattern) else panic("a test's line is out of reach")
+  descend(fit, max_steps)
 }
 
 test "exact lines give back their cell, in every system" {

@@ -102,7 +102,7 @@ fn survey_of(fit: Fit) -> Survey {
     leverage = linearized.problem.variance(equation.slopes)
     drop = if leverage <= high_leverage {
       (equation.residual - dot(equation.slopes, step)).powi(2) / (1.0 - leverage)
-    } else if can_determine(fit.pattern.without([equation.line]), fit.system, fit.start) {
+    } else if can_determine(fit.pattern.without([equation.line]), fit.constraints, fit.start) {
       drop_without(equation, linearized.equations, fit.unknowns())
     } else {
       survey.unchecked += 1
@@ -163,13 +163,18 @@ fn those_that_disagree(suspects: [Size], pattern: Pattern, rest: Fit) -> List<Si
 // is 1. It's measured in sin²θ, because near 180° an angle's slope has no limit, and then there's
 // no angle.
 fn deviation(line: Line, rest: Fit, problem: Problem) -> F64 {
-  prediction = rest.pattern.prediction(line, rest.cell, rest.system)
+  prediction = rest.pattern.prediction(line, rest.cell, rest.constraints)
   nearest = prediction.sine_squared.clamp(0.0, 1.0).sqrt().asin()
   bragg = 2.0 * nearest.to_degrees()
 
   shift = rest.pattern.alignment.shift(rest.corrections)
   var shift_slopes = zeros
-  rest.pattern.alignment.put_slopes(edit shift_slopes, rest.system.directions().size, bragg, 1.0)
+  rest.pattern.alignment.put_slopes(
+    edit shift_slopes,
+    rest.constraints.directions().size,
+    bragg,
+    1.0,
+  )
 
   // The corrections can take a reading past 0° or 180°, where sin²θ turns back. No cell could
   // explain the excess, so it's counted apart.

@@ -5,7 +5,8 @@ must only panic explicitly
 import math { pi }
 import extra/dual { Dual, Elementary }
 import ./alignment { Alignment, Corrections, Shift, aligned }
-import ./cell { Cell, System }
+import ./cell { Cell }
+import ./constraints { Constraints }
 import ./least_squares { Row, dot, zeros }
 
 // An indexed peak. Its angle is in degrees, and its weight is usually 1/σ² of that angle. A line
@@ -84,19 +85,19 @@ pub fn misfit_of(metric: Metric<F64>, shift: Shift, lines: [Line]) -> F64? {
 pub data Equation { line: Size, slopes: Row, residual: F64 }
 
 // Returns the fitted lines' equations, for a cell that has a misfit. There's a slope for each of
-// the system's directions. It's with respect to a relative change, which makes the slopes alike in
-// size whatever the unit of length. Then there's one for each refined correction.
+// the cell's free parameters. It's with respect to a relative change, which makes the slopes alike
+// in size whatever the unit of length. Then there's one for each refined correction.
 pub fn Pattern.equations(
   self,
   cell: Cell,
   corrections: Corrections,
-  system: System,
+  constraints: Constraints,
 ) -> List<Equation> {
   claim every equation in result { @has_fitted_line(equation.line) }
 
   metric = @dual_metric(cell)
   shift = @alignment.shift(corrections)
-  directions = system.directions()
+  directions = constraints.directions()
 
   var equations = List<Equation>()
   equations.reserve(@lines.size)
@@ -121,19 +122,19 @@ pub fn Pattern.equations(
   equations
 }
 
-// Where a cell puts a line, as sin²θ, with a slope for each of the system's directions. Unlike the
+// Where a cell puts a line, as sin²θ, with a slope for each of its free parameters. Unlike the
 // angle, that goes smoothly on past 1, where the line is out of reach.
 pub data Prediction { sine_squared: F64, slopes: Row }
 
-pub fn Pattern.prediction(self, line: Line, cell: Cell, system: System) -> Prediction {
+pub fn Pattern.prediction(self, line: Line, cell: Cell, constraints: Constraints) -> Prediction {
   sine_squared = @dual_metric(cell).sine_squared(line)
   Prediction {
     sine_squared: sine_squared.v,
-    slopes: slopes_along(system.directions(), sine_squared),
+    slopes: slopes_along(constraints.directions(), sine_squared),
   }
 }
 
-// Turns a slope for each of the cell's six parameters into one for each of a system's directions.
+// Turns a slope for each of the cell's six parameters into one for each direction.
 pub fn slopes_along(directions: [Cell], quantity: Dual<F64, 6>) -> Row {
   require directions.size <= 6
 

@@ -1,3 +1,4 @@
+import ./cell { System }
 import ./samples { cell_of, copper, exact_lines, model_angle }
 
 const uncorrected = Corrections {}
@@ -52,7 +53,8 @@ test "slopes agree with the model's finite differences" {
   system = each(System.all)
   cell = cell_of(system)
   lines = exact_lines(cell).map(line => Line { ..line, weight: 4.0 })
-  equations = Pattern { wavelength: copper, lines }.equations(cell, uncorrected, system)
+  constraints = Constraints { system }
+  equations = Pattern { wavelength: copper, lines }.equations(cell, uncorrected, constraints)
   expect equations.size == lines.size
   for equation in equations {
     Line { h, k, l, .. } = lines[equation.line]
@@ -69,6 +71,6 @@ test "dual numbers give the same angles as floats, to the last bit" {
   system = each(System.all)
   pattern = Pattern { wavelength: copper, lines: exact_lines(cell_of(system)) }
   cell = cell_of(system) * each(0.99, 1.0, 1.013)
-  expect pattern.equations(cell, uncorrected, system).map(equation => some(equation.residual))
-    == pattern.residuals(cell, uncorrected)
+  equations = pattern.equations(cell, uncorrected, Constraints { system })
+  expect equations.map(equation => some(equation.residual)) == pattern.residuals(cell, uncorrected)
 }

@@ -10,7 +10,8 @@ must only panic explicitly
 
 import math { pi }
 import ./alignment { Corrections }
-import ./cell { Cell, System }
+import ./cell { Cell }
+import ./constraints { Constraints }
 import ./least_squares { Problem, dot, zeros }
 import ./pattern { Line, Metric, Pattern, misfit_of }
 
@@ -35,19 +36,19 @@ type Guess { metric: Metric<F64>, corrections: Corrections }
 type Move { metric: Terms, corrections: Corrections }
 
 // `start` has to have the system's ties, and a misfit.
-pub fn best_cell(pattern: Pattern, system: System, start: Cell) -> BestCell {
+pub fn best_cell(pattern: Pattern, constraints: Constraints, start: Cell) -> BestCell {
   var guess = Guess { metric: pattern.metric(start), corrections: pattern.alignment.given() }
-  for _ in 0..most_steps { guess = improved(guess, pattern, system) else break }
+  for _ in 0..most_steps { guess = improved(guess, pattern, constraints) else break }
   if cell_with(guess.metric, pattern.wavelength) is some(cell) {
-    return :found(system.tie(cell), guess.corrections)
+    return :found(constraints.system.tie(cell), guess.corrections)
   }
 
-  is_only_minimum = pattern.alignment.unknowns() == 0 and is_minimum(guess, pattern, system)
+  is_only_minimum = pattern.alignment.unknowns() == 0 and is_minimum(guess, pattern, constraints)
   if is_only_minimum { :no_such_cell } else { :unknown }
 }
 
-fn is_minimum(guess: Guess, pattern: Pattern, system: System) -> Bool {
-  next = guess.moved(newton_step(guess, pattern, system), 1.0)
+fn is_minimum(guess: Guess, pattern: Pattern, constraints: Constraints) -> Bool {
+  next = guess.moved(newton_step(guess, pattern, constraints), 1.0)
   pattern.lines.all(line => {
     if not line.is_fitted() { return true }
     guess.metric.two_theta(line) is some(angle)
@@ -57,9 +58,9 @@ fn is_minimum(guess: Guess, pattern: Pattern, system: System) -> Bool {
 }
 
 // Takes as much of Newton's step as lowers the misfit, or returns none if none of it does.
-fn improved(guess: Guess, pattern: Pattern, system: System) -> Guess? {
+fn improved(guess: Guess, pattern: Pattern, constraints: Constraints) -> Guess? {
   misfit = guess.misfit(pattern) else panic("the search only moves to metrics with a misfit")
-  step = newton_step(guess, pattern, system)
+  step = newton_step(guess, pattern, constraints)
   var fraction = 1.0
   for _ in 0..most_halvings {
     next = guess.moved(step, fraction)
@@ -70,7 +71,7 @@ fn improved(guess: Guess, pattern: Pattern, system: System) -> Guess? {
     // A correction bends the valley that a heavy line makes, so a long step climbs its side. A
     // second step comes back down, where halving alone would crawl.
     if pattern.alignment.unknowns() > 0 {
-      further = next.moved(newton_step(next, pattern, system), 1.0)
+      further = next.moved(newton_step(next, pattern, constraints), 1.0)
       if further.misfit(pattern) is some(again) and again < misfit { return further }
     }
   }
@@ -82,8 +83,8 @@ fn Guess.misfit(self, pattern: Pattern) -> F64? {
   misfit_of(@metric, pattern.alignment.shift(@corrections), pattern.lines)
 }
 
-fn newton_step(guess: Guess, pattern: Pattern, system: System) -> Move {
-  directions = directions_of(system)
+fn newton_step(guess: Guess, pattern: Pattern, constraints: Constraints) -> Move {
+  directions = directions_of(constraints)
   shift = pattern.alignment.shift(guess.corrections)
   var problem = Problem.new(directions.size + pattern.alignment.unknowns())
   for line in pattern.lines {
@@ -120,8 +121,8 @@ fn newton_step(guess: Guess, pattern: Pattern, system: System) -> Move {
 // Whether the fitted lines could fix every free parameter, whatever their weights. The cell's own
 // are judged by the indices alone, so the rounding in a nearly flat cell can't mislead this. Only a
 // refined correction needs the Bragg angles in `start`, which has to have a misfit.
-pub fn can_determine(pattern: Pattern, system: System, start: Cell) -> Bool {
-  directions = directions_of(system)
+pub fn can_determine(pattern: Pattern, constraints: Constraints, start: Cell) -> Bool {
+  directions = directions_of(constraints)
   corrections = pattern.alignment.unknowns()
   metric: Metric<F64>? = if corrections > 0 { pattern.metric(start) } else { none }
 
@@ -156,11 +157,11 @@ fn terms_of(line: Line) -> Terms {
 }
 
 // The metric's coefficients are tied as the cell's parameters are, but γ = 120° ties hk to hh too.
-fn directions_of(system: System) -> List<Terms> {
+fn directions_of(constraints: Constraints) -> List<Terms> {
   claim result.size <= 6
 
-  system.directions().map(along => {
-    hk = if system == :hexagonal { along.a } else { along.gamma }
+  constraints.directions().map(along => {
+    hk = if constraints.system == :hexagonal { along.a } else { along.gamma }
     [along.a, along.b, along.c, along.alpha, along.beta, hk]
   })
 }

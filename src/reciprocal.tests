@@ -1,10 +1,14 @@
 import ./alignment { Alignment }
+import ./cell { System }
 import ./samples {
   radius, cell_of, copper, exact_line, exact_lines, is_near, model_misfit, noisy_lines,
 }
 
+const tetragonal = Constraints { system: :tetragonal }
+
 fn best_for(system: System, guess: Cell, lines: [Line]) -> BestCell {
-  best_cell(Pattern { wavelength: copper, lines: copy lines }, system, system.tie(guess))
+  pattern = Pattern { wavelength: copper, lines: copy lines }
+  best_cell(pattern, Constraints { system }, system.tie(guess))
 }
 
 test "exact lines give back their cell, however far off its size was" {
@@ -42,7 +46,7 @@ test "with a correction refined, one minimum that's no cell's doesn't rule out a
   ]
 
   pattern = Pattern { wavelength: copper, lines, alignment: Alignment(offset: :refined(0.0)) }
-  expect best_cell(pattern, :tetragonal, cell_of(:tetragonal)) is :unknown
+  expect best_cell(pattern, tetragonal, cell_of(:tetragonal)) is :unknown
 }
 
 // Some of these metrics have an inverse that looks like a cell's, with a positive diagonal.
@@ -64,8 +68,8 @@ test "a line with very high indices doesn't hide one that fixes another paramete
   high = Line { h: 0, k: 0, l: 1_000_000, two_theta: 20.0 }
   pattern = Pattern { wavelength: copper, lines: [low, high] }
   cell = Cell { ..cell_of(:tetragonal), c: 1e7 }
-  expect can_determine(pattern, :tetragonal, cell)
-  expect not can_determine(pattern.without([1]), :tetragonal, cell)
+  expect can_determine(pattern, tetragonal, cell)
+  expect not can_determine(pattern.without([1]), tetragonal, cell)
 }
 
 test "each refined correction needs one more line, and a line's repeats and its weight don't help" {
@@ -93,6 +97,6 @@ test "each refined correction needs one more line, and a line's repeats and its 
   repeats =
     needed[1..].map(line => Line { ..exact_line(cell, -line.h, -line.k, -line.l), weight: 1e50 })
   pattern = Pattern { wavelength: copper, lines: needed + repeats, alignment }
-  expect can_determine(pattern, system, cell)
-  expect not can_determine(pattern.without([0]), system, cell)
+  expect can_determine(pattern, Constraints { system }, cell)
+  expect not can_determine(pattern.without([0]), Constraints { system }, cell)
 }

@@ -3,21 +3,22 @@
 must only panic explicitly
 
 import extra/dual { Dual, Elementary }
-import ./cell { Cell, System }
+import ./cell { Cell }
+import ./constraints { Constraints }
 import ./least_squares { Row }
 import ./pattern { parameters_of, sine_of, slopes_along }
 
 // In the cube of the unit of length.
 pub fn volume(cell: Cell) -> F64 { volume_of(parameters_of(cell)) }
 
-// The volume's relative change, for a relative change along each of the system's directions.
-pub fn relative_slopes(cell: Cell, system: System) -> Row {
+// The volume's relative change, for a relative change in each free parameter.
+pub fn relative_slopes(cell: Cell, constraints: Constraints) -> Row {
   // The lengths' own sizes would cancel, so they're left out, and can't overflow.
   shape = Cell { ..cell, a: 1.0, b: 1.0, c: 1.0 }
   var parameters = Dual.variables([1.0; 6])
   for i, parameter in parameters_of(shape) { parameters[i] *= parameter }
   size = volume_of(parameters)
-  slopes_along(system.directions(), size / size.v)
+  slopes_along(constraints.directions(), size / size.v)
 }
 
 // This is the half-angle form, which keeps its digits in a sharp or a flat cell.
