@@ -9,7 +9,7 @@ must only panic explicitly
 
 import ./src/alignment as alignments { keeps_held }
 import ./src/cell as cells { has_symmetry }
-import ./src/constraints { Constraints }
+import ./src/constraints as constraining { Constraints }
 import ./src/errors { standard_errors }
 import ./src/fit as fits { Fit, is_descent, state_after }
 import ./src/input
@@ -21,6 +21,7 @@ import ./src/volume as volumes
 
 pub type Cell = cells.Cell
 pub type System = cells.System
+pub type Parameter = constraining.Parameter
 pub type Line = pattern.Line
 pub type Step = fits.Step
 pub type Outcome = fits.Outcome
@@ -40,8 +41,9 @@ pub data Options {
 
 pub data Refinement {
   cell: Cell,
-  // Each parameter's standard error, scaled by the scatter of the lines. A fixed angle's is 0. It's
-  // none if there were only as many lines as free parameters, which leaves no scatter to go by.
+  // Each parameter's standard error, scaled by the scatter of the lines. It's 0 for one that's
+  // held, and for a fixed angle. They're none if there were only as many lines as free parameters,
+  // which leaves no scatter to go by.
   errors: Cell?,
   // Each line's measured 2θ less its calculated one, which includes the corrections, in degrees.
   // It's none only for a line that took no part in the fit, and can't diffract in the refined cell.
@@ -69,6 +71,7 @@ pub fn Refinement.volume(self) -> F64 { volumes.volume(@cell) }
 
 // Finds the cell that best fits the lines. `start` has to have the system's ties already, and its
 // lengths are in the same unit as the wavelength. `alignment` says which corrections to make.
+// Each parameter in `held` keeps its starting value, and so do those that are tied to it.
 pub fn refine(
   system: System,
   start: Cell,
@@ -76,6 +79,7 @@ pub fn refine(
   lines: [Line],
   options: Options = Options {},
   alignment: Alignment = alignments.aligned,
+  held: [Parameter] = [],
 ) -> Refinement fails Failure {
   spec given = pattern.Pattern { wavelength, lines: copy lines, alignment }
 
@@ -186,12 +190,13 @@ pub fn refine(
   }
 
   spec refined_corrections = [alignment.offset, alignment.height].count(one => one is :refined(_))
-  spec free_parameters = system.directions().size + refined_corrections
+  spec free_parameters =
+    Constraints { system, held: copy held }.directions().size + refined_corrections
   spec spare_lines = lines.count(line => line.weight > 0.0) - free_parameters
   claim if succeeds { 3 * result.outliers.size <= max(spare_lines, 0) }
   claim if succeeds and not options.reject_outliers { result.outliers.is_empty() }
 
-  constraints = Constraints { system }
+  constraints = Constraints { system, held: copy held }
   unrefined = input.checked_fit(constraints, start, wavelength, lines, alignment)
   if not reciprocal.can_determine(unrefined.pattern, constraints, start) { fail :undetermined }
   if not marquardt.linearize(unrefined).problem.is_determined() { fail :undetermined }

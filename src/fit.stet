@@ -107,7 +107,7 @@ pub fn Fit.begin_leap(take self, cell: Cell, corrections: Corrections) -> Trial 
 }
 
 fn trial_of(take fit: Fit, proposed: Cell, adjusted: Corrections) -> Trial {
-  cell = fit.constraints.system.tie(proposed)
+  cell = fit.constraints.system.tie(fit.constraints.hold(proposed, fit.start))
   corrections = fit.pattern.alignment.hold(adjusted)
   misfit = if cell.is_possible() { fit.pattern.misfit(cell, corrections) } else { none }
   Trial { fit, cell, corrections, misfit }

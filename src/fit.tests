@@ -1,16 +1,18 @@
 import ./alignment { Alignment, aligned }
 import ./cell { System }
+import ./constraints { Parameter }
 import ./samples { cell_of, copper, exact_lines, radius }
 
 const ones = Cell { a: 1.0, b: 1.0, c: 1.0, alpha: 1.0, beta: 1.0, gamma: 1.0 }
 
 // A fit whose free parameters start 2% too large.
-fn swollen_fit(system: System, alignment: Alignment = aligned) -> Fit {
+fn swollen_fit(system: System, alignment: Alignment = aligned, held: [Parameter] = []) -> Fit {
   truth = cell_of(system)
   start = system.tie(truth * 1.02)
   if not start.is_possible() { panic("the sample cells are far from flat") }
   pattern = Pattern { wavelength: copper, lines: exact_lines(truth), alignment }
-  Fit.new(Constraints { system }, start, pattern) else panic("the sample lines are at low angles")
+  Fit.new(Constraints { system, held: copy held }, start, pattern)
+    else panic("the sample lines are at low angles")
 }
 
 test "an accepted step moves the cell, keeps its ties and lowers the damping" {
@@ -74,4 +76,16 @@ test "a step to corrections that are worse, or aren't numbers, is reverted" {
   next = if trial.is_better() { trial.accept() } else { trial.revert() }
   expect next.cell == next.start and next.corrections == Corrections { offset: 0.25, height: 0.1 }
   expect next.steps.map(step => (step.outcome, step.corrections)) == [(:reverted, next.corrections)]
+}
+
+test "neither a step nor a leap moves a held parameter, or one that's tied to it" {
+  fit = swollen_fit(:hexagonal, held: [:b])
+  trial = if each(true, false) {
+    fit.begin_trial(ones * -0.02)
+  } else {
+    fit.begin_leap(cell_of(:hexagonal), Corrections {})
+  }
+
+  next = if trial.is_better() { trial.accept() } else { trial.revert() }
+  expect next.cell.c < next.start.c and next.cell == Cell { ..next.start, c: next.cell.c }
 }

@@ -1,6 +1,6 @@
 // The owner's worked cases. Each number is right to its last digit, give or take one.
 
-import ../unitcell { Alignment, Cell, Corrections, Line, Refinement, refine }
+import ../unitcell { Alignment, Cell, Corrections, Line, Parameter, Refinement, refine }
 
 const wavelength = 1.5406
 
@@ -33,6 +33,19 @@ const quartz: List<Line> = lines_of([
   (2, 1, 1, 60.044),
   (2, 0, 3, 68.222),
   (3, 1, 0, 81.560),
+])
+
+const gypsum_cell = Cell { a: 5.7, b: 15.2, c: 6.5, alpha: 90.0, beta: 118.0, gamma: 90.0 }
+
+const gypsum: List<Line> = lines_of([
+  (0, 2, 0, 11.636),
+  (1, 1, 0, 18.684),
+  (0, 2, 1, 19.375),
+  (1, 2, -1, 20.727),
+  (0, 4, 0, 23.385),
+  (1, 3, 0, 25.017),
+  (1, 4, -1, 29.115),
+  (2, 2, -1, 33.702),
 ])
 
 fn refine_silicon(lines: [Line], alignment: Alignment) -> Refinement {
@@ -146,20 +159,60 @@ test "quartz with both refined" {
 }
 
 test "gypsum's volume has an error that allows for β" {
-  start = Cell { a: 5.7, b: 15.2, c: 6.5, alpha: 90.0, beta: 118.0, gamma: 90.0 }
-  lines = lines_of([
-    (0, 2, 0, 11.636),
-    (1, 1, 0, 18.684),
-    (0, 2, 1, 19.375),
-    (1, 2, -1, 20.727),
-    (0, 4, 0, 23.385),
-    (1, 3, 0, 25.017),
-    (1, 4, -1, 29.115),
-    (2, 2, -1, 33.702),
-  ])
-
-  refined = refine(:monoclinic, start, wavelength, lines)
+  refined = refine(:monoclinic, gypsum_cell, wavelength, gypsum)
   expect reads(refined.cell.beta, "118.4416") and reads(refined.errors?.beta, "0.0174")
   expect reads(refined.volume(), "495.1146") and reads(refined.volume_error, "0.1423")
   expect refined.outliers.is_empty()
+}
+
+test "quartz with c held and the height refined" {
+  start = Cell { ..quartz_cell, c: 5.405 }
+  alignment = Alignment(height: :refined(0.0), radius: 240.0)
+  refined = refine(:hexagonal, start, wavelength, quartz, alignment: alignment, held: [:c])
+  expect reads(refined.cell.a, "4.913505") and reads(refined.errors?.a, "0.000182")
+  expect refined.cell.c == 5.405 and refined.errors?.c == 0.0
+  expect reads(refined.corrections.height, "0.19842")
+    and reads(refined.correction_errors?.height, "0.00398")
+  expect reads(refined.volume(), "113.0080") and reads(refined.volume_error, "0.0084")
+  expect refined.outliers.is_empty()
+}
+
+test "quartz's h k 0 lines can be refined once c is held" {
+  start = Cell { ..quartz_cell, c: 5.405 }
+  lines = quartz.filter(line => line.l == 0)
+  alignment = Alignment(height: :held(0.2), radius: 240.0)
+  expect refine(:hexagonal, start, wavelength, lines, alignment: alignment) fails :undetermined
+
+  refined = refine(:hexagonal, start, wavelength, lines, alignment: alignment, held: [:c])
+  expect reads(refined.cell.a, "4.913496") and reads(refined.errors?.a, "0.000119")
+  expect reads(refined.volume(), "113.0076") and reads(refined.volume_error, "0.0055")
+  expect refined.outliers.is_empty()
+}
+
+test "gypsum with β held" {
+  start = Cell { ..gypsum_cell, beta: 118.4 }
+  refined = refine(:monoclinic, start, wavelength, gypsum, held: [:beta])
+  expect reads(refined.cell.a, "5.67841") and reads(refined.errors?.a, "0.00082")
+  expect reads(refined.cell.b, "15.20294") and reads(refined.errors?.b, "0.00255")
+  expect reads(refined.cell.c, "6.52074") and reads(refined.errors?.c, "0.00267")
+  expect refined.cell.beta == 118.4 and refined.errors?.beta == 0.0
+  expect reads(refined.volume(), "495.1766") and reads(refined.volume_error, "0.1950")
+  expect refined.outliers.is_empty()
+}
+
+test "gypsum with a held" {
+  refined = refine(:monoclinic, Cell { ..gypsum_cell, a: 5.68 }, wavelength, gypsum, held: [:a])
+  expect refined.cell.a == 5.68 and refined.errors?.a == 0.0
+  expect reads(refined.cell.b, "15.20154") and reads(refined.errors?.b, "0.00190")
+  expect reads(refined.cell.c, "6.52236") and reads(refined.errors?.c, "0.00217")
+  expect reads(refined.cell.beta, "118.4521") and reads(refined.errors?.beta, "0.0175")
+  expect reads(refined.volume(), "495.1490") and reads(refined.volume_error, "0.1549")
+  expect refined.outliers.is_empty()
+}
+
+test "gypsum as triclinic, with α and γ held at 90°, is as it is when monoclinic" {
+  refined = refine(:triclinic, gypsum_cell, wavelength, gypsum, held: [:alpha, :gamma])
+  expect reads(refined.cell.beta, "118.4416") and reads(refined.errors?.beta, "0.0174")
+  expect reads(refined.volume(), "495.1146") and reads(refined.volume_error, "0.1423")
+  expect refined == refine(:monoclinic, gypsum_cell, wavelength, gypsum)
 }
