@@ -24,10 +24,17 @@ pub fn standard_errors(fit: Fit) -> Errors? {
     relative[i] = (problem.variance(parameter) * fit.misfit / F64(spare_lines)).sqrt()
   }
 
-  volume_variance = problem.variance(relative_slopes(fit.cell, fit.constraints))
+  // A volume can be infinite, and its error is still 0 if the whole cell is held.
+  volume_error = if fit.constraints.directions().is_empty() {
+    0.0
+  } else {
+    variance = problem.variance(relative_slopes(fit.cell, fit.constraints))
+    volume(fit.cell) * (variance * fit.misfit / F64(spare_lines)).sqrt()
+  }
+
   Errors {
     cell: fit.cell * fit.constraints.spread(relative),
     corrections: fit.pattern.alignment.spread(relative, fit.constraints.directions().size),
-    volume: volume(fit.cell) * (volume_variance * fit.misfit / F64(spare_lines)).sqrt(),
+    volume: volume_error,
   }
 }

@@ -16,7 +16,11 @@ pub type Row = [F64; 8]
 pub const zeros: Row = [0.0; 8]
 
 // The problem is to bring `triangle` × x closest to `targets`. The triangle is the upper one.
-pub type Problem { unknowns: Unknowns, triangle: [Row; 8] = [zeros; 8], targets: Row = zeros }
+pub type Problem {
+  pub readonly unknowns: Unknowns,
+  triangle: [Row; 8] = [zeros; 8],
+  targets: Row = zeros,
+}
 
 pub fn Problem.new(unknowns: Unknowns) -> Problem { Problem { unknowns } }
 

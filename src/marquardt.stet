@@ -92,6 +92,8 @@ pub fn problem_of(equations: [Equation], unknowns: Unknowns) -> Problem {
 // Whether all that an undamped step could gain is lost in the misfit's own rounding. A small step
 // wouldn't show that the fit is done, since heavy damping makes any step small.
 fn Linearized.is_settled(self) -> Bool {
+  if @problem.unknowns == 0 { return true }
+
   misfit_rounding = @equations.sum(equation => {
     rounding =
       relative_rounding * (equation.slopes.sum(slope => slope.abs()) + equation.residual.abs())

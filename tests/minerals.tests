@@ -52,6 +52,12 @@ fn refine_silicon(lines: [Line], alignment: Alignment) -> Refinement {
   refine(:cubic, silicon_cell, wavelength, lines, alignment: alignment)
 }
 
+const standard_cell = Cell { ..silicon_cell, a: 5.431144, b: 5.431144, c: 5.431144 }
+
+fn refine_standard(lines: [Line], alignment: Alignment) -> Refinement {
+  refine(:cubic, standard_cell, wavelength, lines, alignment: alignment, held: Parameter.all)
+}
+
 fn refine_quartz(alignment: Alignment) -> Refinement {
   refine(:hexagonal, quartz_cell, wavelength, quartz, alignment: alignment)
 }
@@ -215,4 +221,52 @@ test "gypsum as triclinic, with α and γ held at 90°, is as it is when monocli
   expect reads(refined.cell.beta, "118.4416") and reads(refined.errors?.beta, "0.0174")
   expect reads(refined.volume(), "495.1146") and reads(refined.volume_error, "0.1423")
   expect refined == refine(:monoclinic, gypsum_cell, wavelength, gypsum)
+}
+
+test "a standard measures the offset" {
+  refined = refine_standard(silicon, Alignment(offset: :refined(0.0)))
+  expect reads(refined.corrections.offset, "0.08050")
+    and reads(refined.correction_errors?.offset, "0.00072")
+  expect reads(refined.misfit * 1e5, "2.9003") and refined.outliers.is_empty()
+  expect refined.cell == standard_cell and refined.errors == standard_cell * 0.0
+  expect not refined.steps.is_empty() and refined.steps.all(step => step.cell == standard_cell)
+  expect reads(refined.volume(), "160.2042") and refined.volume_error == 0.0
+}
+
+test "one line of a standard measures the offset, with no errors" {
+  refined = refine_standard(silicon[..1], Alignment(offset: :refined(0.0)))
+  expect reads(refined.corrections.offset, "0.08267") and refined.outliers.is_empty()
+  expect refined.errors is none
+    and refined.correction_errors is none
+    and refined.volume_error is none
+}
+
+test "a standard measures both corrections far better than a refined cell does" {
+  both = Alignment(offset: :refined(0.0), height: :refined(0.0), radius: 240.0)
+  refined = refine_standard(silicon, both)
+  expect reads(refined.corrections.offset, "0.07572")
+    and reads(refined.correction_errors?.offset, "0.00489")
+  expect reads(refined.corrections.height, "0.01257")
+    and reads(refined.correction_errors?.height, "0.01272")
+
+  unheld = refine(:cubic, standard_cell, wavelength, silicon, alignment: both)
+  expect reads(unheld.corrections.offset, "0.1594")
+    and reads(unheld.correction_errors?.offset, "0.1713")
+  expect refined.outliers.is_empty() and unheld.outliers.is_empty()
+}
+
+test "a standard with the offset held takes no step, and still has its lines judged" {
+  alignment = Alignment(offset: :held(0.08))
+  refined = refine_standard(silicon, alignment)
+  expect refined.steps.is_empty() and refined.outliers.is_empty()
+  expect reads(refined.misfit * 1e5, "3.1001") and refined.starting_misfit == refined.misfit
+  expect reads(refined.residuals[0], "0.00267")
+
+  var lines = silicon
+  lines[3].two_theta = 69.246
+  misread = refine_standard(lines, alignment)
+  expect misread.outliers == [3] and reads(misread.residuals[3], "0.03881")
+  expect reads(misread.misfit * 1e5, "2.9584") and misread.steps.is_empty()
+
+  expect refine_standard([], alignment) fails :undetermined
 }
