@@ -29,6 +29,12 @@ pub fn Constraints.directions(self) -> List<Cell> {
   directions
 }
 
+// The rest of the system's directions.
+pub fn Constraints.held_directions(self) -> List<Cell> {
+  if @held.is_empty() { return [] }
+  @system.directions().filter(direction => @forbids(direction))
+}
+
 fn Constraints.forbids(self, direction: Cell) -> Bool {
   @held.any(parameter => parameter.in_cell(direction) != 0.0)
 }

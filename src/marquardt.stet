@@ -95,8 +95,7 @@ fn Linearized.is_settled(self) -> Bool {
   if @problem.unknowns == 0 { return true }
 
   misfit_rounding = @equations.sum(equation => {
-    rounding =
-      relative_rounding * (equation.slopes.sum(slope => slope.abs()) + equation.residual.abs())
+    rounding = relative_rounding * (equation.sensitivity() + equation.residual.abs())
     rounding * (2.0 * equation.residual.abs() + rounding)
   })
 

@@ -81,8 +81,13 @@ pub fn misfit_of(metric: Metric<F64>, shift: Shift, lines: [Line]) -> F64? {
 }
 
 // What one line asks of a small step: slopes · step = residual. Both sides are multiplied by the
-// square root of its weight.
-pub data Equation { line: Size, slopes: Row, residual: F64 }
+// square root of its weight. `held_slopes` is the total size of the slopes that the cell's held
+// parameters would have had.
+pub data Equation { line: Size, slopes: Row, residual: F64, held_slopes: F64 = 0.0 }
+
+// How far the line could move for a like change in every parameter. Rounding is in proportion to
+// that, since the held parameters go into its angle too.
+pub fn Equation.sensitivity(self) -> F64 { @slopes.sum(slope => slope.abs()) + @held_slopes }
 
 // Returns the fitted lines' equations, for a cell that has a misfit. There's a slope for each of
 // the cell's free parameters. It's with respect to a relative change, which makes the slopes alike
@@ -98,6 +103,7 @@ pub fn Pattern.equations(
   metric = @dual_metric(cell)
   shift = @alignment.shift(corrections)
   directions = constraints.directions()
+  held_directions = constraints.held_directions()
 
   var equations = List<Equation>()
   equations.reserve(@lines.size)
@@ -116,6 +122,7 @@ pub fn Pattern.equations(
       line: position,
       slopes,
       residual: scale * shift.residual(line.two_theta, angle.v),
+      held_slopes: stretched * held_directions.sum(held => dot(angle.d, parameters_of(held)).abs()),
     })
   }
 

@@ -1,7 +1,15 @@
 // Parameters of the cell that are held at their starting values.
 
-import ../src/samples { cell_of, copper, noisy_lines }
-import ../unitcell { Alignment, Line, Options, Parameter, System, refine }
+import random
+import ../src/samples {
+  cell_of, choice_of, copper, exact_line, is_near, misaligned, model_corrected_misfit,
+  model_directions, noisy_lines, parameters, radius,
+}
+import ../unitcell {
+  Alignment, Cell, Corrections, Line, Options, Parameter, Refinement, System, refine,
+}
+
+const keep_all = Options { reject_outliers: false }
 
 test "with nothing to refine, one fitted line is enough, and no step is needed" {
   system = each(System.all)
@@ -21,4 +29,62 @@ test "a held cell is returned even if its volume overflows and its misfit vanish
   refined = refine(:cubic, cell, copper, [line], alignment: raised, held: [:a])
   expect refined.misfit == 0.0 and refined.volume() == F64.infinity()
   expect refined.volume_error == 0.0
+}
+
+test "a well-spread pattern reaches its best fit around the held parameters, from 2% out" (
+  seed: Int,
+  system: System,
+  refines_offset: Bool,
+  refines_height: Bool,
+) {
+  var rng = random.new(seed)
+  (truth, held) = (cell_of(system), choice_of(rng.below(64)))
+  needed = Corrections { offset: rng.float() - 0.5, height: 2.0 * rng.float() - 1.0 }
+  lines = misaligned(noisy_lines(truth, seed), truth, needed)
+  alignment = Alignment(
+    offset: if refines_offset { :refined(0.0) } else { :held(needed.offset) },
+    height: if refines_height { :refined(0.0) } else { :held(needed.height) },
+    radius: radius,
+  )
+
+  // The held parameters are out too, so the residuals can be large.
+  var off_by = [0.0; 6]
+  for edit fraction in off_by { fraction = [-0.02, 0.02][rng.below(2)] }
+  start = truth + truth * system.spread(off_by)
+  refined = refine(system, start, copper, lines, keep_all, alignment, held)
+
+  directions = model_directions(system, held)
+  errors = refined.errors else panic("there are lines to spare")
+  for i, given in parameters(start) {
+    is_free = directions.any(direction => parameters(direction)[i] == 1.0)
+    expect (parameters(errors)[i] > 0.0) == is_free
+    expect is_free or parameters(refined.cell)[i] == given and parameters(errors)[i] == 0.0
+    expect is_free or refined.steps.all(step => parameters(step.cell)[i] == given)
+  }
+
+  // By the model's reckoning, no nudge improves it, and nor do the true values of the free ones.
+  Refinement { cell, corrections, misfit, .. } = refined
+  expect misfit.is_near(model_corrected_misfit(cell, corrections, lines), 1e-9 * misfit)
+  var truest = start
+  for direction in directions {
+    truest += (truth - start) * direction
+    for nudge in [-1e-4, 1e-4] {
+      expect model_corrected_misfit(cell + direction * nudge, corrections, lines) > misfit
+    }
+  }
+
+  expect misfit <= model_corrected_misfit(truest, needed, lines) * (1.0 + 1e-9)
+}
+
+test "a fit converges though lines that the free parameter can't move add most of the rounding" {
+  // A change in β moves the heavy 0 k 0 lines only by rounding.
+  truth = cell_of(:monoclinic)
+  var rng = random.new(each(0..50))
+  var lines = [1, 2, 3, 4].map(k => Line { ..exact_line(truth, 0, k, 0), weight: 1e8 })
+  lines.extend([exact_line(truth, 1, 0, 1), exact_line(truth, 2, 0, -1)])
+  for edit line in lines { line.two_theta += 0.01 * rng.normal() / line.weight.sqrt() }
+
+  start = Cell { ..truth, beta: 117.0 }
+  refined = refine(:monoclinic, start, copper, lines, keep_all, held: [:a, :b, :c])
+  expect is_near(refined.cell, truth, 0.1)
 }
