@@ -43,9 +43,10 @@ pub fn Problem.add(edit self, coefficients: Row, target: F64) {
   }
 }
 
-// Whether the equations fix every unknown. The answers below mean nothing if they don't.
-pub fn Problem.is_determined(self) -> Bool {
-  var longest = 0.0
+// Whether the equations fix every unknown. The answers below mean nothing if they don't. If every
+// column could be mere rounding, `unit` says how long a real one would be.
+pub fn Problem.is_determined(self, unit: F64 = 0.0) -> Bool {
+  var longest = unit
   for j in 0..@unknowns { longest = max(longest, @column_length(j)) }
   every j in 0..@unknowns { @triangle[j][j] > longest * negligible_pivot }
 }

@@ -8,6 +8,7 @@
 
 must only panic explicitly
 
+import arrays
 import math { pi }
 import ./alignment { Corrections }
 import ./cell { Cell }
@@ -118,10 +119,12 @@ fn newton_step(guess: Guess, pattern: Pattern, constraints: Constraints) -> Move
   Move { metric: step, corrections: pattern.alignment.spread(amounts, directions.size) }
 }
 
-// Whether the fitted lines could fix every free parameter, whatever their weights. The cell's own
-// are judged by the indices alone, so the rounding in a nearly flat cell can't mislead this. Only a
-// refined correction needs the Bragg angles in `start`, which has to have a misfit.
+// Whether the fitted lines could fix every free parameter, whatever their weights. Where it can, it
+// judges the cell's own by the indices alone, so that the rounding in a nearly flat cell can't
+// mislead it. `start` has to have a misfit.
 pub fn can_determine(pattern: Pattern, constraints: Constraints, start: Cell) -> Bool {
+  if is_curved(constraints) { return slopes_determine(pattern, constraints, start) }
+
   directions = directions_of(constraints)
   corrections = pattern.alignment.unknowns()
   metric: Metric<F64>? = if corrections > 0 { pattern.metric(start) } else { none }
@@ -148,6 +151,26 @@ pub fn can_determine(pattern: Pattern, constraints: Constraints, start: Cell) ->
   }
 
   false
+}
+
+// If the metrics that are allowed lie on a curved surface, the indices aren't enough to go by. A
+// slope can also be mere rounding, as β's is for 0 k 0, with no other free parameter to show it up.
+fn slopes_determine(pattern: Pattern, constraints: Constraints, start: Cell) -> Bool {
+  var problem = Problem.new(constraints.directions().size + pattern.alignment.unknowns())
+  for equation in pattern.equations(start, pattern.alignment.given(), constraints) {
+    size = equation.sensitivity()
+    problem.add(arrays.map(equation.slopes, slope => slope / size), 0.0)
+    if problem.is_determined(unit: 1.0) { return true }
+  }
+
+  false
+}
+
+// If the angles are fixed, to hold a length is to hold its coefficients in the metric. If not, each
+// parameter depends on several coefficients, and not linearly.
+fn is_curved(constraints: Constraints) -> Bool {
+  constraints.system is :rhombohedral | :monoclinic | :triclinic
+    and not constraints.held_directions().is_empty()
 }
 
 // What each of the metric's coefficients is multiplied by, in a line's sin²θ.

@@ -88,3 +88,62 @@ test "a fit converges though lines that the free parameter can't move add most o
   refined = refine(:monoclinic, start, copper, lines, keep_all, held: [:a, :b, :c])
   expect is_near(refined.cell, truth, 0.1)
 }
+
+fn lines_of(cell: Cell, indices: [(Int, Int, Int)]) -> List<Line> {
+  indices.map(((h, k, l)) => exact_line(cell, h, k, l))
+}
+
+test "in an oblique cell, h k 0 lines can fix three parameters, but not any three" {
+  truth = cell_of(:triclinic)
+  lines = lines_of(truth, [(1, 0, 0), (0, 1, 0), (1, 1, 0), (1, -1, 0), (2, 1, 0), (1, -3, 0)])
+  start = Cell { ..truth, gamma: 105.0 }
+  held: List<Parameter> = each([:c, :alpha, :beta], [:a, :c, :alpha], [:b, :c, :alpha, :beta])
+  expect is_near(refine(:triclinic, start, copper, lines, held: held).cell, truth, 1e-8)
+
+  // The lines measure b sin α, so to hold both of those leaves two measurements for a, β and γ.
+  too_few: List<Parameter> =
+    each([:c], [:c, :alpha], [:b, :c, :alpha], [:a, :b, :alpha, :beta, :gamma])
+  expect refine(:triclinic, start, copper, lines, held: too_few) fails :undetermined
+}
+
+test "axial lines fix β once a is held, unless it starts at 90°, where it could go either way" {
+  truth = cell_of(:monoclinic)
+  lines = lines_of(truth, [(1, 0, 0), (2, 0, 0), (0, 2, 0), (0, 4, 0), (0, 0, 1), (0, 0, 3)])
+  held: List<Parameter> = each([:a], [:a, :b, :c])
+  refined = refine(:monoclinic, Cell { ..truth, beta: 116.0 }, copper, lines, held: held)
+  expect is_near(refined.cell, truth, 1e-8)
+
+  upright = Cell { ..truth, beta: 90.0 }
+  expect refine(:monoclinic, upright, copper, lines, held: held) fails :undetermined
+}
+
+test "0 k 0 lines don't fix β, even if there's no other free parameter to compare it with" {
+  cell = Cell { ..cell_of(:monoclinic), beta: 90.0 + 0.7 * F64(each(0..50)) }
+  lines = lines_of(cell, [(0, 1, 0), (0, 2, 0), (0, 4, 0)])
+  expect refine(:monoclinic, cell, copper, lines, held: [:a, :b, :c]) fails :undetermined
+}
+
+test "lines with h + k + l = 0 fix either of a rhombohedral cell's parameters, given the other" {
+  truth = cell_of(:rhombohedral)
+  lines = lines_of(truth, [(1, 0, -1), (1, 1, -2), (2, 0, -2)])
+  (start, held) =
+    each((Cell { ..truth, a: 7.5 }, Parameter.gamma), (Cell { ..truth, alpha: 57.0 }, Parameter.b))
+
+  refined = refine(:rhombohedral, System.rhombohedral.tie(start), copper, lines, held: [held])
+  expect is_near(refined.cell, truth, 1e-8)
+}
+
+test "it takes one line for each parameter that's still free, and one more for errors" {
+  (system, held) = (each(System.all), choice_of(each(1..64)))
+  truth = cell_of(system)
+  needed = model_directions(system, held).size
+  lines = lines_of(truth, [(1, 2, 3), (3, 1, -1), (2, -3, 1), (1, 0, 4), (4, 1, 2), (1, 4, -2)])
+  for count in 0..=lines.size {
+    refined = refine(system, truth, copper, lines[..count], held: held) catch :undetermined {
+      expect count < max(needed, 1)
+      continue
+    }
+
+    expect count >= max(needed, 1) and (refined.errors is none) == (count == needed)
+  }
+}
