@@ -2,6 +2,7 @@
 
 must only panic explicitly
 
+import arrays
 import math { pi }
 import extra/dual { Dual, Elementary }
 import ./alignment { Alignment, Corrections, Shift, aligned }
@@ -159,6 +160,16 @@ pub data Metric<T: Elementary> { hh: T, kk: T, ll: T, kl: T, lh: T, hk: T }
 
 pub fn Pattern.metric(self, cell: Cell) -> Metric<F64> {
   metric_of(parameters_of(cell), @wavelength)
+}
+
+// How the metric's coefficients change, for a relative change in the cell along each direction.
+pub fn Pattern.tangents(self, cell: Cell, directions: [Cell]) -> List<[F64; 6]> {
+  claim result.size == directions.size
+
+  Metric { hh, kk, ll, kl, lh, hk } = @dual_metric(cell)
+  directions.map(
+    along => arrays.map([hh, kk, ll, kl, lh, hk], term => dot(term.d, parameters_of(along)))
+  )
 }
 
 // The metric, with its derivatives with respect to a relative change in each parameter.

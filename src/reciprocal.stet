@@ -4,7 +4,8 @@
 // So the misfit has just one minimum among all metrics, and Newton's method finds it from anywhere.
 // If that metric is no cell's, then no cell fits best.
 //
-// Refined corrections move with the metric, and then there may be other minima far away.
+// Refined corrections move with the metric, and then there may be other minima far away. So there
+// may be if held parameters keep the metric to a curved surface, which the search has to follow.
 
 must only panic explicitly
 
@@ -32,20 +33,28 @@ type Terms = [F64; 6]
 // if a correction is refined and the minimum that it finds is no cell's.
 pub type BestCell = found(Cell, Corrections) | no_such_cell | unknown
 
-// Where the search stands, and a step from there.
-type Guess { metric: Metric<F64>, corrections: Corrections }
+// Where the search stands, and a step from there. A guess has its cell only on a curved surface.
+// Otherwise the search may pass through metrics that are no cell's.
+type Guess { metric: Metric<F64>, corrections: Corrections, cell: Cell? = none }
 type Move { metric: Terms, corrections: Corrections }
 
 // `start` has to have the system's ties, and a misfit.
 pub fn best_cell(pattern: Pattern, constraints: Constraints, start: Cell) -> BestCell {
   var guess = Guess { metric: pattern.metric(start), corrections: pattern.alignment.given() }
-  for _ in 0..most_steps { guess = improved(guess, pattern, constraints) else break }
-  if cell_with(guess.metric, pattern.wavelength) is some(cell) {
+  if is_curved(constraints) { guess.cell = start }
+  guess = minimum_from(guess, pattern, constraints)
+  if (guess.cell else cell_with(guess.metric, pattern.wavelength)) is some(cell) {
     return :found(constraints.system.tie(cell), guess.corrections)
   }
 
   is_only_minimum = pattern.alignment.unknowns() == 0 and is_minimum(guess, pattern, constraints)
   if is_only_minimum { :no_such_cell } else { :unknown }
+}
+
+fn minimum_from(first: Guess, pattern: Pattern, constraints: Constraints) -> Guess {
+  var guess = first
+  for _ in 0..most_steps { guess = improved(guess, pattern, constraints) else break }
+  guess
 }
 
 fn is_minimum(guess: Guess, pattern: Pattern, constraints: Constraints) -> Bool {
@@ -64,15 +73,17 @@ fn improved(guess: Guess, pattern: Pattern, constraints: Constraints) -> Guess? 
   step = newton_step(guess, pattern, constraints)
   var fraction = 1.0
   for _ in 0..most_halvings {
-    next = guess.moved(step, fraction)
+    moved = guess.moved(step, fraction).held_like(guess, pattern, constraints)
     fraction *= 0.5
+    next = moved else continue
     tried = next.misfit(pattern) else continue
     if tried < misfit { return next }
 
-    // A correction bends the valley that a heavy line makes, so a long step climbs its side. A
-    // second step comes back down, where halving alone would crawl.
-    if pattern.alignment.unknowns() > 0 {
-      further = next.moved(newton_step(next, pattern, constraints), 1.0)
+    // A correction or a curved surface bends the valley that a heavy line makes, so a long step
+    // climbs its side. A second step comes back down, where halving alone would crawl.
+    if pattern.alignment.unknowns() > 0 or guess.cell is not none {
+      second = newton_step(next, pattern, constraints)
+      further = next.moved(second, 1.0).held_like(guess, pattern, constraints) else continue
       if further.misfit(pattern) is some(again) and again < misfit { return further }
     }
   }
@@ -85,7 +96,12 @@ fn Guess.misfit(self, pattern: Pattern) -> F64? {
 }
 
 fn newton_step(guess: Guess, pattern: Pattern, constraints: Constraints) -> Move {
-  directions = directions_of(constraints)
+  directions = if guess.cell is some(cell) {
+    pattern.tangents(cell, constraints.directions())
+  } else {
+    directions_of(constraints)
+  }
+
   shift = pattern.alignment.shift(guess.corrections)
   var problem = Problem.new(directions.size + pattern.alignment.unknowns())
   for line in pattern.lines {
@@ -200,6 +216,15 @@ fn Guess.moved(self, step: Move, fraction: F64) -> Guess {
   }
 
   Guess { metric, corrections: @corrections + step.corrections * fraction }
+}
+
+// If `other` is on a curved surface, brings this guess back to it, by giving its cell the same held
+// parameters. Returns none if that leaves no cell.
+fn Guess.held_like(self, other: Guess, pattern: Pattern, constraints: Constraints) -> Guess? {
+  fixed = other.cell else return self
+  cell = constraints.system.tie(constraints.hold(try cell_with(@metric, pattern.wavelength), fixed))
+  if not cell.is_possible() { return none }
+  Guess { metric: pattern.metric(cell), corrections: @corrections, cell }
 }
 
 // Inverts the metric's matrix. Only one that's positive definite is a cell's.

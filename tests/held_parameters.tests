@@ -2,8 +2,8 @@
 
 import random
 import ../src/samples {
-  cell_of, choice_of, copper, exact_line, is_near, misaligned, model_corrected_misfit,
-  model_directions, noisy_lines, parameters, radius,
+  cell_of, choice_of, copper, exact_line, exact_lines, is_near, misaligned, model_angle,
+  model_corrected_misfit, model_directions, noisy_lines, parameters, radius,
 }
 import ../unitcell {
   Alignment, Cell, Corrections, Line, Options, Parameter, Refinement, System, refine,
@@ -146,4 +146,31 @@ test "it takes one line for each parameter that's still free, and one more for e
 
     expect count >= max(needed, 1) and (refined.errors is none) == (count == needed)
   }
+}
+
+test "the leap keeps to the held parameters, when a line is pinned by a huge weight" {
+  system = each(System.all)
+  (truth, held) = (cell_of(system), [each(Parameter.all)])
+  needed = Corrections { offset: each(0.0, 0.5) }
+  alignment = Alignment(offset: if needed.offset == 0.0 { :held(0.0) } else { :refined(0.0) })
+  var lines = misaligned(exact_lines(truth), truth, needed)
+  lines[35].weight = each(1e10, 1e14)
+
+  var start = truth
+  for direction in model_directions(system, held) { start += truth * direction * 0.02 }
+  refined = refine(system, start, copper, lines, keep_all, alignment, held)
+  expect is_near(refined.cell, truth, 1e-6) and refined.steps.size <= 55
+}
+
+test "whether any cell fits best depends on the held values" {
+  // With a free, these put 1 0 1 below 1 0 0. A longer a leaves room for c.
+  lines = [Line { h: 1, k: 0, l: 0, two_theta: 14.0 }, Line { h: 1, k: 0, l: 1, two_theta: 13.0 }]
+  system = each(System.tetragonal, System.monoclinic)
+  held: List<Parameter> = [:a, :b, :beta]
+  short = Cell { ..cell_of(:tetragonal), c: 20.0 }
+  expect refine(system, short, copper, lines, held: held) fails :not_converged
+
+  long = Cell { ..short, a: 7.0, b: 7.0 }
+  expect refine(system, long, copper, lines, held: held).misfit
+    .is_near((14.0 - model_angle(long, 1, 0, 0)).powi(2), 1e-9)
 }
