@@ -41,7 +41,10 @@ type Move { metric: Terms, corrections: Corrections }
 // `start` has to have the system's ties, and a misfit.
 pub fn best_cell(pattern: Pattern, constraints: Constraints, start: Cell) -> BestCell {
   var guess = Guess { metric: pattern.metric(start), corrections: pattern.alignment.given() }
-  if is_curved(constraints) { guess.cell = start }
+  if is_curved(constraints) {
+    guess = first_on_surface(Guess { ..guess, cell: start }, pattern, constraints)
+  }
+
   guess = minimum_from(guess, pattern, constraints)
   if (guess.cell else cell_with(guess.metric, pattern.wavelength)) is some(cell) {
     return :found(constraints.system.tie(cell), guess.corrections)
@@ -49,6 +52,17 @@ pub fn best_cell(pattern: Pattern, constraints: Constraints, start: Cell) -> Bes
 
   is_only_minimum = pattern.alignment.unknowns() == 0 and is_minimum(guess, pattern, constraints)
   if is_only_minimum { :no_such_cell } else { :unknown }
+}
+
+// From a wild start, a search that keeps to cells can jam where they run out. So it begins from the
+// best of all the system's metrics instead, with the held parameters put back, if that fits better.
+fn first_on_surface(start: Guess, pattern: Pattern, constraints: Constraints) -> Guess {
+  unheld = Constraints { system: constraints.system }
+  best = minimum_from(Guess { ..start, cell: none }, pattern, unheld)
+  near = best.held_like(start, pattern, constraints) else return start
+  is_better =
+    near.misfit(pattern) is some(after) and start.misfit(pattern) is some(before) and after < before
+  if is_better { near } else { start }
 }
 
 fn minimum_from(first: Guess, pattern: Pattern, constraints: Constraints) -> Guess {

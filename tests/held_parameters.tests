@@ -174,3 +174,11 @@ test "whether any cell fits best depends on the held values" {
   expect refine(system, long, copper, lines, held: held).misfit
     .is_near((14.0 - model_angle(long, 1, 0, 0)).powi(2), 1e-9)
 }
+
+test "a wild start is recovered from, though the steps send a length off toward infinity" {
+  truth = cell_of(:monoclinic)
+  (a, b, c) = each((10.4, 92.0, 2.05), (17.4, 20.4, 1.9), (2.7, 103.0, 3.7), (4.1, 84.0, 2.7))
+  start = Cell { ..truth, a, b, c }
+  refined = refine(:monoclinic, start, copper, exact_lines(truth), keep_all, held: [:beta])
+  expect refined.steps.any(step => step.cell.b > 1e5) and is_near(refined.cell, truth, 1e-8)
+}
