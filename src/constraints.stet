@@ -35,6 +35,13 @@ pub fn Constraints.held_directions(self) -> List<Cell> {
   @system.directions().filter(direction => @forbids(direction))
 }
 
+// Whether the held parameters may keep the reciprocal metric to a curved surface. If the system
+// fixes the angles, to hold a length is just to hold its coefficients in the metric. If not, each
+// parameter depends on several of them, and not linearly.
+pub fn Constraints.is_curved(self) -> Bool {
+  @system is :rhombohedral | :monoclinic | :triclinic and not @held_directions().is_empty()
+}
+
 fn Constraints.forbids(self, direction: Cell) -> Bool {
   @held.any(parameter => parameter.in_cell(direction) != 0.0)
 }

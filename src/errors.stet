@@ -32,9 +32,6 @@ pub fn standard_errors(fit: Fit) -> Errors? {
     volume(fit.cell) * (variance * fit.misfit / F64(spare_lines)).sqrt()
   }
 
-  Errors {
-    cell: fit.cell * fit.constraints.spread(relative),
-    corrections: fit.pattern.alignment.spread(relative, fit.constraints.directions().size),
-    volume: volume_error,
-  }
+  (fractions, corrections) = fit.spread(relative)
+  Errors { cell: fit.cell * fractions, corrections, volume: volume_error }
 }

@@ -5,7 +5,7 @@ must only panic explicitly
 import ./alignment { Corrections, keeps_held }
 import ./cell { Cell, has_symmetry }
 import ./constraints { Constraints }
-import ./least_squares { Unknowns }
+import ./least_squares { Row, Unknowns }
 import ./pattern { Pattern, are_finite }
 
 const first_damping = 1e-3
@@ -77,6 +77,12 @@ pub fn Fit.restarted_without(self, left_out: [Size]) -> Fit {
 // How many free parameters there are, counting the refined corrections.
 pub fn Fit.unknowns(self) -> Unknowns {
   @constraints.directions().size + @pattern.alignment.unknowns()
+}
+
+// Splits an amount for each unknown into the cell's relative change and the corrections' own.
+pub fn Fit.spread(self, amounts: Row) -> (Cell, Corrections) {
+  first = @constraints.directions().size
+  (@constraints.spread(amounts), @pattern.alignment.spread(amounts, first))
 }
 
 // The degrees of freedom: how many more fitted lines there are than free parameters.

@@ -4,8 +4,9 @@ must only panic explicitly
 
 import ./alignment { Corrections }
 import ./cell { Cell }
+import ./curvature
 import ./fit { Fit }
-import ./least_squares { Problem, Unknowns }
+import ./least_squares { Problem, Row, Unknowns }
 import ./pattern { Equation }
 import ./reciprocal
 
@@ -38,7 +39,9 @@ pub fn descend(take unrefined: Fit, max_steps: Size) -> Fit {
     linearized = linearize(fit)
     problem = linearized.problem
     is_determined = problem.is_determined()
-    if is_determined and linearized.is_settled() { break }
+    is_settled = is_determined and linearized.is_settled()
+    way_down = if is_settled or taken > steps_before_leap { linearized.way_down(fit) } else { none }
+    if is_settled and way_down is none { break }
 
     // The steps can follow a length off to infinity, or be lost in rounding, though there's a best
     // cell. So before it gives up, a fit tries one leap straight to that cell.
@@ -57,9 +60,7 @@ pub fn descend(take unrefined: Fit, max_steps: Size) -> Fit {
       fit.begin_leap(cell, corrections)
     } else {
       if is_stuck { break }
-      step = problem.solve(fit.damping)
-      change = fit.constraints.spread(step)
-      adjustment = fit.pattern.alignment.spread(step, fit.constraints.directions().size)
+      (change, adjustment) = fit.spread(way_down else problem.solve(fit.damping))
       fit.begin_trial(change, adjustment)
     }
 
@@ -71,7 +72,9 @@ pub fn descend(take unrefined: Fit, max_steps: Size) -> Fit {
 
 pub fn has_converged(fit: Fit) -> Bool {
   linearized = linearize(fit)
-  linearized.problem.is_determined() and linearized.is_settled()
+  linearized.problem.is_determined()
+    and linearized.is_settled()
+    and linearized.way_down(fit) is none
 }
 
 // The linear problem that stands for a fit near its present cell.
@@ -94,11 +97,19 @@ pub fn problem_of(equations: [Equation], unknowns: Unknowns) -> Problem {
 fn Linearized.is_settled(self) -> Bool {
   if @problem.unknowns == 0 { return true }
 
-  misfit_rounding = @equations.sum(equation => {
+  // A line that's corrected to just 0° draws the cell off to infinity, until its misfit vanishes.
+  rounding = @misfit_rounding()
+  rounding > 0.0 and @problem.gain() <= rounding
+}
+
+// With parameters held, a fit may be settled or crawling, and still have a way down.
+fn Linearized.way_down(self, fit: Fit) -> Row? {
+  if fit.constraints.is_curved() { curvature.way_down(fit, @misfit_rounding()) } else { none }
+}
+
+fn Linearized.misfit_rounding(self) -> F64 {
+  @equations.sum(equation => {
     rounding = relative_rounding * (equation.sensitivity() + equation.residual.abs())
     rounding * (2.0 * equation.residual.abs() + rounding)
   })
-
-  // A line that's corrected to just 0° draws the cell off to infinity, until its misfit vanishes.
-  misfit_rounding > 0.0 and @problem.gain() <= misfit_rounding
 }

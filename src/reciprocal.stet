@@ -41,7 +41,7 @@ type Move { metric: Terms, corrections: Corrections }
 // `start` has to have the system's ties, and a misfit.
 pub fn best_cell(pattern: Pattern, constraints: Constraints, start: Cell) -> BestCell {
   var guess = Guess { metric: pattern.metric(start), corrections: pattern.alignment.given() }
-  if is_curved(constraints) {
+  if constraints.is_curved() {
     guess = first_on_surface(Guess { ..guess, cell: start }, pattern, constraints)
   }
 
@@ -153,7 +153,7 @@ fn newton_step(guess: Guess, pattern: Pattern, constraints: Constraints) -> Move
 // judges the cell's own by the indices alone, so that the rounding in a nearly flat cell can't
 // mislead it. `start` has to have a misfit.
 pub fn can_determine(pattern: Pattern, constraints: Constraints, start: Cell) -> Bool {
-  if is_curved(constraints) { return slopes_determine(pattern, constraints, start) }
+  if constraints.is_curved() { return slopes_determine(pattern, constraints, start) }
 
   directions = directions_of(constraints)
   corrections = pattern.alignment.unknowns()
@@ -194,13 +194,6 @@ fn slopes_determine(pattern: Pattern, constraints: Constraints, start: Cell) -> 
   }
 
   false
-}
-
-// If the angles are fixed, to hold a length is to hold its coefficients in the metric. If not, each
-// parameter depends on several coefficients, and not linearly.
-fn is_curved(constraints: Constraints) -> Bool {
-  constraints.system is :rhombohedral | :monoclinic | :triclinic
-    and not constraints.held_directions().is_empty()
 }
 
 // What each of the metric's coefficients is multiplied by, in a line's sin²θ.

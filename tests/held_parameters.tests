@@ -3,7 +3,7 @@
 import random
 import ../src/samples {
   cell_of, choice_of, copper, exact_line, exact_lines, is_near, misaligned, model_angle,
-  model_corrected_misfit, model_directions, noisy_lines, parameters, radius,
+  model_corrected_misfit, model_directions, model_misfit, noisy_lines, parameters, radius,
 }
 import ../unitcell {
   Alignment, Cell, Corrections, Line, Options, Parameter, Refinement, System, refine,
@@ -181,4 +181,67 @@ test "a wild start is recovered from, though the steps send a length off toward 
   start = Cell { ..truth, a, b, c }
   refined = refine(:monoclinic, start, copper, exact_lines(truth), keep_all, held: [:beta])
   expect refined.steps.any(step => step.cell.b > 1e5) and is_near(refined.cell, truth, 1e-8)
+}
+
+test "a start on a ridge, where a symmetric pattern gives β no slope, isn't taken for the best fit" {
+  // The one peak that β would split is single. But a is held 2% too long, and a tilt offsets that.
+  truth = cell_of(:orthorhombic)
+  lines = lines_of(truth, [(2, 0, 0), (4, 0, 0), (6, 0, 0), (4, 1, 0), (6, 2, 0), (5, 1, 0)])
+    + lines_of(truth, [(0, 2, 0), (0, 1, 1), (0, 0, 2), (1, 3, 1), (1, 3, -1)])
+  start = Cell { ..truth, a: truth.a * 1.02 }
+  (system, held): (System, List<Parameter>) =
+    each((:monoclinic, [:a]), (:triclinic, [:a, :alpha, :gamma]))
+  refined = refine(system, start, copper, lines, keep_all, held: held)
+  for direction in model_directions(system, held) {
+    for nudge in [-1e-3, 1e-3] {
+      expect model_misfit(refined.cell + direction * nudge, lines) > refined.misfit
+    }
+  }
+
+  on_ridge = refined.steps.count(step => step.cell.beta.is_near(90.0, 1e-6))
+  hurried = Options { ..keep_all, max_steps: on_ridge }
+  expect refine(system, start, copper, lines, hurried, held: held) fails :not_converged
+
+  tilted = refine(system, Cell { ..start, beta: 100.0 }, copper, lines, keep_all, held: held)
+  expect refined.misfit.is_near(tilted.misfit, 1e-9)
+}
+
+// Refines a pattern in too low a symmetry, with a and b held too long by up to the fraction `far`.
+fn expect_minimum_from_symmetric_start(seed: Int, far: F64) {
+  (system, truth) = each(
+    (System.triclinic, cell_of(:orthorhombic)),
+    (System.triclinic, cell_of(:monoclinic)),
+    (System.rhombohedral, cell_of(:cubic)),
+  )
+
+  var rng = random.new(seed), lines = List<Line>()
+  for _ in 0..8 {
+    (h, k, l) = (rng.between(1, 3), rng.below(3), rng.below(2))
+    lines.extend(lines_of(truth, [(h, k, l), (h, -k, l), (h, k, -l), (h, -k, -l)]))
+  }
+
+  (a, b) = (truth.a * (1.0 + far * rng.float()), truth.b * (1.0 + far * rng.float()))
+  start = system.tie(Cell { ..truth, a, b })
+  refined = refine(system, start, copper, lines, keep_all, held: [:a, :b]) catch failure {
+    // The draw may leave a parameter open. And lengths that are far out may need an infinite c.
+    expect failure is :undetermined or failure is :not_converged and far > 0.02
+    return
+  }
+
+  for _ in 0..50 {
+    var nudged = refined.cell
+    for direction in model_directions(system, [:a, :b]) {
+      nudged += direction * 1e-3 * rng.normal()
+    }
+
+    expect model_misfit(nudged, lines) > refined.misfit * (1.0 - 1e-11)
+  }
+}
+
+test "from a symmetric start, no small change improves the fit" (seed: Int) {
+  expect_minimum_from_symmetric_start(seed, each(0.02, 0.5))
+}
+
+test "a fit converges where a ridge is about to form, and damped steps would crawl" {
+  expect_minimum_from_symmetric_start(each(2352, 3664), 0.02)
 }
