@@ -29,6 +29,17 @@ pub fn way_down(fit: Fit, margin: F64) -> Row? {
   none
 }
 
+// Whether a free length could double without raising the misfit by more than `margin`. With
+// symmetric lines, the misfit can level off as one goes to infinity, and pass for a minimum.
+pub fn is_running_off(fit: Fit, margin: F64) -> Bool {
+  fit.constraints.directions().any(direction => {
+    doubled = fit.cell + fit.cell * direction
+    direction.a + direction.b + direction.c > 0.0
+      and fit.pattern.misfit(doubled, fit.corrections) is some(misfit)
+      and misfit <= fit.misfit + margin
+  })
+}
+
 // Returns none if a nudge leaves the fit with no misfit.
 fn newton_step(fit: Fit) -> Row? {
   gradient = try gradient_after(fit, zeros)

@@ -40,7 +40,13 @@ pub fn descend(take unrefined: Fit, max_steps: Size) -> Fit {
     problem = linearized.problem
     is_determined = problem.is_determined()
     is_settled = is_determined and linearized.is_settled()
-    way_down = if is_settled or taken > steps_before_leap { linearized.way_down(fit) } else { none }
+
+    // With parameters held, a fit may be settled or crawling, and still have a way down.
+    var way_down: Row? = none
+    if (is_settled or taken > steps_before_leap) and fit.constraints.is_curved() {
+      way_down = curvature.way_down(fit, linearized.misfit_rounding())
+    }
+
     if is_settled and way_down is none { break }
 
     // The steps can follow a length off to infinity, or be lost in rounding, though there's a best
@@ -72,9 +78,11 @@ pub fn descend(take unrefined: Fit, max_steps: Size) -> Fit {
 
 pub fn has_converged(fit: Fit) -> Bool {
   linearized = linearize(fit)
-  linearized.problem.is_determined()
-    and linearized.is_settled()
-    and linearized.way_down(fit) is none
+  if not (linearized.problem.is_determined() and linearized.is_settled()) { return false }
+  if not fit.constraints.is_curved() { return true }
+
+  margin = linearized.misfit_rounding()
+  curvature.way_down(fit, margin) is none and not curvature.is_running_off(fit, margin)
 }
 
 // The linear problem that stands for a fit near its present cell.
@@ -100,11 +108,6 @@ fn Linearized.is_settled(self) -> Bool {
   // A line that's corrected to just 0° draws the cell off to infinity, until its misfit vanishes.
   rounding = @misfit_rounding()
   rounding > 0.0 and @problem.gain() <= rounding
-}
-
-// With parameters held, a fit may be settled or crawling, and still have a way down.
-fn Linearized.way_down(self, fit: Fit) -> Row? {
-  if fit.constraints.is_curved() { curvature.way_down(fit, @misfit_rounding()) } else { none }
 }
 
 fn Linearized.misfit_rounding(self) -> F64 {

@@ -228,6 +228,7 @@ fn expect_minimum_from_symmetric_start(seed: Int, far: F64) {
     return
   }
 
+  expect refined.cell.c < 1e5
   for _ in 0..50 {
     var nudged = refined.cell
     for direction in model_directions(system, [:a, :b]) {
@@ -244,4 +245,12 @@ test "from a symmetric start, no small change improves the fit" (seed: Int) {
 
 test "a fit converges where a ridge is about to form, and damped steps would crawl" {
   expect_minimum_from_symmetric_start(each(2352, 3664), 0.02)
+}
+
+test "a length that's running off to infinity isn't taken for a best fit, though it has no slope" {
+  // The held a already puts these lines too high, and any finite c raises one of each pair more.
+  truth = Cell { ..cell_of(:orthorhombic), c: 40.0 }
+  lines = lines_of(truth, [(2, 0, 1), (2, 0, -1), (3, 0, 1), (3, 0, -1), (4, 0, 0)])
+  start = Cell { ..truth, a: truth.a * 0.98, beta: each(100.0, 110.0, 120.0) }
+  expect refine(:monoclinic, start, copper, lines, keep_all, held: [:a, :b]) fails :not_converged
 }
