@@ -3,7 +3,8 @@
 import random
 import ../src/samples {
   cell_of, choice_of, copper, exact_line, exact_lines, is_near, misaligned, model_angle,
-  model_corrected_misfit, model_directions, model_misfit, noisy_lines, parameters, radius,
+  model_corrected_misfit, model_directions, model_misfit, model_volume, noisy_lines, parameters,
+  radius,
 }
 import ../unitcell {
   Alignment, Cell, Corrections, Line, Options, Parameter, Refinement, System, refine,
@@ -87,6 +88,39 @@ test "a fit converges though lines that the free parameter can't move add most o
   start = Cell { ..truth, beta: 117.0 }
   refined = refine(:monoclinic, start, copper, lines, keep_all, held: [:a, :b, :c])
   expect is_near(refined.cell, truth, 0.1)
+}
+
+test "the estimated errors match how far the free parameters and the volume really stray" {
+  (system, held): (System, List<Parameter>) =
+    each((:hexagonal, [:b]), (:rhombohedral, [:a]), (:monoclinic, [:c]), (:triclinic, [:b, :gamma]))
+
+  truth = cell_of(system)
+  var strayed = [0.0; 7], estimated = [0.0; 7]
+  for seed in 0..400 {
+    refined = refine(system, truth, copper, noisy_lines(truth, seed), keep_all, held: held)
+    errors = refined.errors else panic("there are lines to spare")
+    for i in 0..6 {
+      strayed[i] += parameters(refined.cell - truth)[i].powi(2)
+      estimated[i] += parameters(errors)[i].powi(2)
+    }
+
+    strayed[6] += (refined.volume() - model_volume(truth)).powi(2)
+    estimated[6] += (refined.volume_error else panic("the cell has errors")).powi(2)
+  }
+
+  // 400 runs measure a standard deviation to about 3.5%.
+  for i, variance in estimated {
+    expect strayed[i].sqrt().is_near(variance.sqrt(), 0.12 * variance.sqrt())
+  }
+}
+
+test "to hold only angles that the system fixes changes nothing" {
+  system = each(System.cubic, System.hexagonal, System.monoclinic)
+  var lines = noisy_lines(cell_of(system), 3)
+  lines[35].weight = 1e10
+  start = system.tie(cell_of(system) * 1.02)
+  expect refine(system, start, copper, lines, held: [:gamma, :alpha, :gamma])
+    == refine(system, start, copper, lines)
 }
 
 fn lines_of(cell: Cell, indices: [(Int, Int, Int)]) -> List<Line> {
@@ -241,6 +275,10 @@ fn expect_minimum_from_symmetric_start(seed: Int, far: F64) {
 
 test "from a symmetric start, no small change improves the fit" (seed: Int) {
   expect_minimum_from_symmetric_start(seed, each(0.02, 0.5))
+}
+
+test "a symmetric triclinic fit doesn't pass for converged with a c of 4e7" {
+  expect_minimum_from_symmetric_start(0, 0.5)
 }
 
 test "a fit converges where a ridge is about to form, and damped steps would crawl" {

@@ -2,7 +2,9 @@
 
 import random
 import ../src/samples { cell_of, copper, noisy_lines, parameters, radius }
-import ../unitcell { Alignment, Cell, Line, Options, Refinement, System, Treatment, refine }
+import ../unitcell {
+  Alignment, Cell, Line, Options, Parameter, Refinement, System, Treatment, refine,
+}
 
 fn expect_sound(refined: Refinement, lines: [Line]) {
   expect refined.cell.is_possible()
@@ -113,6 +115,27 @@ test "corrections, and lines that have nothing to do with the cell" (
   expect_sound(refined, lines)
   expect refines_offset or refined.corrections.offset == offset
   expect refines_height or refined.corrections.height == height
+}
+
+test "any held parameters, and lines that have nothing to do with the cell" (
+  seed: Int,
+  system: System,
+  held: List<Parameter>,
+  refines_offset: Bool,
+) {
+  var rng = random.new(seed)
+  start = cell_of(system)
+  alignment = Alignment(offset: if refines_offset { :refined(0.0) } else { :held(0.0) })
+  lines = unrelated_lines(edit rng)
+  refined = refine(system, start, copper, lines, alignment: alignment, held: held) catch failure {
+    expect failure is :undetermined | :not_converged
+    return
+  }
+
+  expect_sound(refined, lines)
+  for parameter in held {
+    expect parameters(refined.cell)[Int(parameter)] == parameters(start)[Int(parameter)]
+  }
 }
 
 test "a rough start and misindexed lines still lead to the true cell" (seed: Int, system: System) {
