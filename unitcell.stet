@@ -204,9 +204,10 @@ pub fn refine(
   outliers: List<Size> = if options.reject_outliers { screening.find(unrefined) } else { [] }
 
   fit = screening.fit_without(unrefined, outliers, options.max_steps)
-  if not marquardt.has_converged(fit) { fail :not_converged }
+  linearized = marquardt.linearize(fit)
+  if not linearized.is_minimum(fit) { fail :not_converged }
 
-  errors = standard_errors(fit)
+  errors = standard_errors(fit, linearized.problem)
   Refinement {
     cell: fit.cell,
     errors: errors?.cell,

@@ -2,7 +2,7 @@
 
 must only panic explicitly
 
-import ./cell { Cell, System, spread_along }
+import ./cell { Cell, System }
 
 pub type Parameter = a | b | c | alpha | beta | gamma
 
@@ -24,9 +24,8 @@ pub data Constraints { system: System, held: List<Parameter> = [] }
 pub fn Constraints.directions(self) -> List<Cell> {
   claim result.size <= 6
 
-  var directions = @system.directions()
-  directions.retain(direction => not @forbids(direction))
-  directions
+  if @held.is_empty() { return @system.directions() }
+  @system.directions().filter(direction => not @forbids(direction))
 }
 
 // The rest of the system's directions.
@@ -44,13 +43,6 @@ pub fn Constraints.is_curved(self) -> Bool {
 
 fn Constraints.forbids(self, direction: Cell) -> Bool {
   @held.any(parameter => parameter.in_cell(direction) != 0.0)
-}
-
-// Spreads an amount for each free parameter over the parameters that move with it.
-pub fn Constraints.spread(self, amounts: [F64]) -> Cell {
-  require amounts.size >= 6
-
-  spread_along(@directions(), amounts)
 }
 
 // Returns the cell with each parameter that's held, or tied to one that is, as it is in `fixed`.

@@ -5,18 +5,17 @@ must only panic explicitly
 import ./alignment { Corrections }
 import ./cell { Cell }
 import ./fit { Fit }
-import ./least_squares { zeros }
-import ./marquardt
+import ./least_squares { Problem, zeros }
 import ./volume { relative_slopes, volume }
 
 pub data Errors { cell: Cell, corrections: Corrections, volume: F64 }
 
-// Returns none if there are only as many lines as free parameters.
-pub fn standard_errors(fit: Fit) -> Errors? {
+// `problem` is the fit's, linearized. Returns none if there are only as many lines as free
+// parameters.
+pub fn standard_errors(fit: Fit, problem: Problem) -> Errors? {
   spare_lines = fit.spare_lines()
   if spare_lines <= 0 { return none }
 
-  problem = marquardt.linearize(fit).problem
   var relative = zeros
   for i in 0..fit.unknowns() {
     var parameter = zeros

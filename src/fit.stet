@@ -3,7 +3,7 @@
 must only panic explicitly
 
 import ./alignment { Corrections, keeps_held }
-import ./cell { Cell, has_symmetry }
+import ./cell { Cell, has_symmetry, spread_along }
 import ./constraints { Constraints }
 import ./least_squares { Row, Unknowns }
 import ./pattern { Pattern, are_finite }
@@ -81,8 +81,8 @@ pub fn Fit.unknowns(self) -> Unknowns {
 
 // Splits an amount for each unknown into the cell's relative change and the corrections' own.
 pub fn Fit.spread(self, amounts: Row) -> (Cell, Corrections) {
-  first = @constraints.directions().size
-  (@constraints.spread(amounts), @pattern.alignment.spread(amounts, first))
+  directions = @constraints.directions()
+  (spread_along(directions, amounts), @pattern.alignment.spread(amounts, directions.size))
 }
 
 // The degrees of freedom: how many more fitted lines there are than free parameters.

@@ -76,12 +76,14 @@ pub fn descend(take unrefined: Fit, max_steps: Size) -> Fit {
   fit
 }
 
-pub fn has_converged(fit: Fit) -> Bool {
-  linearized = linearize(fit)
-  if not (linearized.problem.is_determined() and linearized.is_settled()) { return false }
+pub fn has_converged(fit: Fit) -> Bool { linearize(fit).is_minimum(fit) }
+
+// Whether the fit that this stands for has converged.
+pub fn Linearized.is_minimum(self, fit: Fit) -> Bool {
+  if not (@problem.is_determined() and @is_settled()) { return false }
   if not fit.constraints.is_curved() { return true }
 
-  margin = linearized.misfit_rounding()
+  margin = @misfit_rounding()
   curvature.way_down(fit, margin) is none and not curvature.is_running_off(fit, margin)
 }
 

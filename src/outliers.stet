@@ -132,9 +132,9 @@ fn those_that_disagree(suspects: [Size], pattern: Pattern, rest: Fit) -> List<Si
 
   spare_lines = rest.spare_lines()
   if spare_lines < 1 { panic("only a third of the spare lines are set aside") }
-  if not has_converged(rest) { return [] }
+  linearized = linearize(rest)
+  if not linearized.is_minimum(rest) { return [] }
 
-  problem = linearize(rest).problem
   metric = pattern.metric(rest.cell)
   shift = pattern.alignment.shift(rest.corrections)
   scatter = rest.misfit / F64(spare_lines)
@@ -152,7 +152,7 @@ fn those_that_disagree(suspects: [Size], pattern: Pattern, rest: Fit) -> List<Si
       continue
     }
 
-    t = deviation(line, rest, problem) / scatter.sqrt()
+    t = deviation(line, rest, linearized.problem) / scatter.sqrt()
     if student.tail(t, spare_lines) < chance { disagreeing.push(suspect) }
   }
 
