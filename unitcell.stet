@@ -9,7 +9,7 @@ must only panic explicitly
 
 import ./src/alignment as alignments { keeps_held }
 import ./src/cell as cells { has_symmetry }
-import ./src/constraints as constraining { Constraints }
+import ./src/constraints as constraining { Constraints, agree_on }
 import ./src/errors { standard_errors }
 import ./src/fit as fits { Fit, is_descent, state_after }
 import ./src/input
@@ -110,6 +110,19 @@ pub fn refine(
     every step in result.steps { step.cell.is_possible() and has_symmetry(step.cell, system) }
   }
 
+  // A parameter that's held never moves and has no error.
+  claim if succeeds { agree_on(held, result.cell, start) }
+  claim if succeeds {
+    every step in result.steps { agree_on(held, step.cell, start) }
+  }
+
+  claim if succeeds and result.errors is some(spread) { agree_on(held, spread, cells.zero) }
+  claim if succeeds
+      and constraining.free_parameters(system, held) == 0
+      and result.volume_error is some(error) {
+    error == 0.0
+  }
+
   // A correction that's held, or left out, never moves and has no error.
   claim if succeeds { keeps_held(result.corrections, alignment) }
   claim if succeeds {
@@ -190,11 +203,14 @@ pub fn refine(
   }
 
   spec refined_corrections = [alignment.offset, alignment.height].count(one => one is :refined(_))
-  spec free_parameters =
-    Constraints { system, held: copy held }.directions().size + refined_corrections
+  spec free_parameters = constraining.free_parameters(system, held) + refined_corrections
   spec spare_lines = lines.count(line => line.weight > 0.0) - free_parameters
   claim if succeeds { 3 * result.outliers.size <= max(spare_lines, 0) }
   claim if succeeds and not options.reject_outliers { result.outliers.is_empty() }
+
+  // With nothing to refine, no step is taken, but there still has to be a line to fit.
+  claim if succeeds and free_parameters == 0 { result.steps.is_empty() }
+  claim if not lines.any(line => line.weight > 0.0) { fails }
 
   constraints = Constraints { system, held: copy held }
   unrefined = input.checked_fit(constraints, start, wavelength, lines, alignment)

@@ -74,7 +74,7 @@ pub spec fn has_symmetry(cell: Cell, system: System) -> Bool {
   }
 }
 
-const zero = Cell { a: 0.0, b: 0.0, c: 0.0, alpha: 0.0, beta: 0.0, gamma: 0.0 }
+pub const zero = Cell { a: 0.0, b: 0.0, c: 0.0, alpha: 0.0, beta: 0.0, gamma: 0.0 }
 const along_a = Cell { ..zero, a: 1.0 }
 const along_b = Cell { ..zero, b: 1.0 }
 const along_c = Cell { ..zero, c: 1.0 }

@@ -22,7 +22,7 @@ pub data Constraints { system: System, held: List<Parameter> = [] }
 
 // The system's directions that move no held parameter. There's one for each free parameter.
 pub fn Constraints.directions(self) -> List<Cell> {
-  claim result.size <= 6
+  claim result.size == free_parameters(@system, @held) <= 6
 
   if @held.is_empty() { return @system.directions() }
   @system.directions().filter(direction => not @forbids(direction))
@@ -43,6 +43,40 @@ pub fn Constraints.is_curved(self) -> Bool {
 
 fn Constraints.forbids(self, direction: Cell) -> Bool {
   @held.any(parameter => parameter.in_cell(direction) != 0.0)
+}
+
+// What the claims mean by the number of a cell's parameters that are still refined. It's written
+// apart from `directions`, so that it checks it.
+pub spec fn free_parameters(system: System, held: [Parameter]) -> Int {
+  (a, b, c) = (held.has(:a), held.has(:b), held.has(:c))
+  (alpha, beta, gamma) = (held.has(:alpha), held.has(:beta), held.has(:gamma))
+  match system {
+    :cubic => one_unless(a or b or c)
+    :tetragonal | :hexagonal => one_unless(a or b) + one_unless(c)
+    :orthorhombic => one_unless(a) + one_unless(b) + one_unless(c)
+    :rhombohedral => one_unless(a or b or c) + one_unless(alpha or beta or gamma)
+    :monoclinic => one_unless(a) + one_unless(b) + one_unless(c) + one_unless(beta)
+    :triclinic => one_unless(a)
+      + one_unless(b)
+      + one_unless(c)
+      + one_unless(alpha)
+      + one_unless(beta)
+      + one_unless(gamma)
+  }
+}
+
+spec fn one_unless(is_held: Bool) -> Int {
+  if is_held { 0 } else { 1 }
+}
+
+// Whether each of these parameters is exactly the same in the two cells.
+pub spec fn agree_on(held: [Parameter], cell: Cell, other: Cell) -> Bool {
+  (cell.a == other.a or not held.has(:a))
+    and (cell.b == other.b or not held.has(:b))
+    and (cell.c == other.c or not held.has(:c))
+    and (cell.alpha == other.alpha or not held.has(:alpha))
+    and (cell.beta == other.beta or not held.has(:beta))
+    and (cell.gamma == other.gamma or not held.has(:gamma))
 }
 
 // Returns the cell with each parameter that's held, or tied to one that is, as it is in `fixed`.

@@ -3,7 +3,7 @@
 must only panic explicitly
 
 import ./alignment { Corrections }
-import ./cell { Cell }
+import ./cell { Cell, zero }
 import ./fit { Fit }
 import ./least_squares { Problem, zeros }
 import ./volume { relative_slopes, volume }
@@ -32,5 +32,9 @@ pub fn standard_errors(fit: Fit, problem: Problem) -> Errors? {
   }
 
   (fractions, corrections) = fit.spread(relative)
-  Errors { cell: fit.cell * fractions, corrections, volume: volume_error }
+  Errors {
+    cell: fit.constraints.hold(fit.cell * fractions, zero),
+    corrections,
+    volume: volume_error,
+  }
 }

@@ -4,7 +4,7 @@ must only panic explicitly
 
 import ./alignment { Corrections, keeps_held }
 import ./cell { Cell, has_symmetry, spread_along }
-import ./constraints { Constraints }
+import ./constraints { Constraints, agree_on }
 import ./least_squares { Row, Unknowns }
 import ./pattern { Pattern, are_finite }
 
@@ -43,6 +43,8 @@ pub unique type Fit {
   claim @cell.is_possible() and has_symmetry(@cell, @constraints.system)
   claim identical(@pattern.misfit(@cell, @corrections), some(@misfit))
   claim every step in @steps { has_symmetry(step.cell, @constraints.system) }
+  claim agree_on(@constraints.held, @cell, @start)
+  claim every step in @steps { agree_on(@constraints.held, step.cell, @start) }
   claim keeps_held(@corrections, @pattern.alignment)
   claim every step in @steps { keeps_held(step.corrections, @pattern.alignment) }
   claim identical(@pattern.misfit(@start, @pattern.alignment.given()), some(@starting_misfit))
@@ -93,6 +95,7 @@ pub unique type Trial { fit: Fit, cell: Cell, corrections: Corrections, misfit: 
   claim if @misfit is not none {
     @cell.is_possible()
       and has_symmetry(@cell, @fit.constraints.system)
+      and agree_on(@fit.constraints.held, @cell, @fit.start)
       and keeps_held(@corrections, @fit.pattern.alignment)
       and identical(@fit.pattern.misfit(@cell, @corrections), @misfit)
   }

@@ -27,6 +27,9 @@ pub fn descend(take unrefined: Fit, max_steps: Size) -> Fit {
     and identical(result.start, old unrefined.start)
   claim identical(result.pattern, old unrefined.pattern)
   claim result.steps.size <= old unrefined.steps.size + max_steps
+  claim if old unrefined.unknowns() == 0 { result.steps.size == old unrefined.steps.size }
+
+  if unrefined.unknowns() == 0 { return unrefined }
 
   var fit = take unrefined, has_leapt = false
   for taken in 0..max_steps {
@@ -80,6 +83,7 @@ pub fn has_converged(fit: Fit) -> Bool { linearize(fit).is_minimum(fit) }
 
 // Whether the fit that this stands for has converged.
 pub fn Linearized.is_minimum(self, fit: Fit) -> Bool {
+  if @problem.unknowns == 0 { return true }
   if not (@problem.is_determined() and @is_settled()) { return false }
   if not fit.constraints.is_curved() { return true }
 
@@ -105,8 +109,6 @@ pub fn problem_of(equations: [Equation], unknowns: Unknowns) -> Problem {
 // Whether all that an undamped step could gain is lost in the misfit's own rounding. A small step
 // wouldn't show that the fit is done, since heavy damping makes any step small.
 fn Linearized.is_settled(self) -> Bool {
-  if @problem.unknowns == 0 { return true }
-
   // A line that's corrected to just 0° draws the cell off to infinity, until its misfit vanishes.
   rounding = @misfit_rounding()
   rounding > 0.0 and @problem.gain() <= rounding

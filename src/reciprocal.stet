@@ -153,6 +153,8 @@ fn newton_step(guess: Guess, pattern: Pattern, constraints: Constraints) -> Move
 // judges the cell's own by the indices alone, so that the rounding in a nearly flat cell can't
 // mislead it. `start` has to have a misfit.
 pub fn can_determine(pattern: Pattern, constraints: Constraints, start: Cell) -> Bool {
+  claim if result { pattern.lines.any(line => line.weight > 0.0) }
+
   if constraints.is_curved() { return slopes_determine(pattern, constraints, start) }
 
   directions = directions_of(constraints)
@@ -186,6 +188,8 @@ pub fn can_determine(pattern: Pattern, constraints: Constraints, start: Cell) ->
 // If the metrics that are allowed lie on a curved surface, the indices aren't enough to go by. A
 // slope can also be mere rounding, as β's is for 0 k 0, with no other free parameter to show it up.
 fn slopes_determine(pattern: Pattern, constraints: Constraints, start: Cell) -> Bool {
+  claim if result { pattern.lines.any(line => line.weight > 0.0) }
+
   var problem = Problem.new(constraints.directions().size + pattern.alignment.unknowns())
   for equation in pattern.equations(start, pattern.alignment.given(), constraints) {
     size = equation.sensitivity()
