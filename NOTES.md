@@ -1,7 +1,7 @@
 # Notes
 
 ## Open questions about the spec
-None.
+- What's a well-spread pattern, when a parameter is held? I took it to mean that no one line carries nearly all the weight. In a rhombohedral, monoclinic or triclinic cell, a line that's 1e7 times as heavy as the rest can lead to a fit that's only a local best, even from 2% out (about 1 draw in 400), or to `:not_converged` if the held values disagree with it. Neither was seen at 1e4, where a best cell existed.
 
 ## Rules that must always hold
 1. Every trial step is accepted or reverted before the next begins, and a reverted step leaves my cell and my corrections exactly as they were.
@@ -27,6 +27,7 @@ None.
 - A line that the corrections take below 0° or past 180° isn't refused. It's judged like any other, and is usually rejected.
 - Any of a, b, c, α, β and γ may be held at its starting value, and then has an error of 0. Holding one holds those that are tied to it. Naming one twice, or naming an angle that the system fixes, changes nothing.
 - The free parameters are those of the cell that are still refined, and the refined corrections. Only they count in whether the lines fix everything, in the errors, the volume's too, and in how many lines may be rejected.
+- With a parameter held in a rhombohedral, monoclinic or triclinic cell, whether the lines fix the rest depends on the cell, and is judged in the starting one. So with a held, axial lines fix β unless it starts at 90°. If the lines don't fix it at its best value, as when that's 90°, the call says `:not_converged`.
 - With no free parameter, a call takes no step, and still gives the misfit, residuals and outliers. With no fitted line, it fails as `:undetermined`.
 - A well-spread pattern reaches its best fit from a cell 2% out and corrections of 0, when each truly shifts it by up to 0.5°. That goes for the best fit around any held parameters too.
 - Every call gives the cell's volume. It and the corrections have errors just when the cell does, and a correction that isn't refined has an error of 0. A volume that's too large for an F64 is infinite.
@@ -35,7 +36,8 @@ None.
 - A trial cell is reverted if its misfit is only equal, if it encloses no volume, or if a fitted line can't diffract in it.
 - The leap can miss too, where weights differ by about 1e8 or more, the best cell is all but flat, or the lines barely fix a refined correction. The call then says `:not_converged`.
 - The damping starts at 0.001. It's multiplied by 10 after a reverted step, and divided by 10 after an accepted one, down to 1e-24.
-- A fit that's stuck, or hasn't converged in 50 steps, tries one undamped leap to the best cell, which it finds through the reciprocal metric. That's reported as a trial step with a damping of 1e-24, and the damping goes on from there. Refined corrections leap with the cell. If none is refined, and the metric shows that no cell fits best, the fit ends.
+- A fit that's stuck, or hasn't converged in 50 steps, tries one undamped leap to the best cell, which it finds through the reciprocal metric. That's reported as a trial step with a damping of 1e-24, and the damping goes on from there. Refined corrections leap with the cell. Held parameters stay where they are. If no correction is refined, and the metric shows that no cell fits best, the fit ends.
+- With a parameter held in a rhombohedral, monoclinic or triclinic cell, a fit that's on a ridge, or is still going after its leap, steps by the misfit's true curvature where that helps. Such a step is reported with the damping that the fit had.
 - A fit has converged when no step could gain more than the misfit's rounding. A start that's already there gives no steps.
 - `max_steps` counts the accepted and reverted steps of the reported fit. If that runs out, the call fails with `:not_converged`, so the limit never changes what a call returns.
 - Each fit that looks for outliers may take 500 steps, whatever `max_steps` is. If it runs out, it's taken to have no best cell, and no line is rejected on its word.

@@ -1,5 +1,5 @@
 # unitcell
-Refines a unit cell against the indexed lines of a powder pattern, by Marquardt's damped least squares. It keeps the crystal system's ties exact, can correct for a zero offset and the specimen's height, estimates the errors, and rejects lines that disagree with the rest.
+Refines a unit cell against the indexed lines of a powder pattern, by Marquardt's damped least squares. It keeps the crystal system's ties exact, can hold any parameter at a known value, can correct for a zero offset and the specimen's height, estimates the errors, and rejects lines that disagree with the rest.
 
 Add it to your project with `stet add DIR lab/unitcell`, where DIR is this folder.
 
@@ -24,7 +24,7 @@ fn main() {
 That prints `a = 4.914, c = 5.404`. demo/main.stet is a longer program, with a misindexed line.
 
 ## What goes in
-`refine(system, start, wavelength, lines, options, alignment)` takes angles in degrees, and lengths in the wavelength's unit. A line's weight is usually 1/σ² of its 2θ, and only the weights' ratios matter. It's 1 by default, and 0 leaves a line out of the fit. The starting cell has to have its system's ties already.
+`refine(system, start, wavelength, lines, options, alignment, held)` takes angles in degrees, and lengths in the wavelength's unit. A line's weight is usually 1/σ² of its 2θ, and only the weights' ratios matter. It's 1 by default, and 0 leaves a line out of the fit. The starting cell has to have its system's ties already.
 
 | System | Ties |
 |-|-|
@@ -82,15 +82,54 @@ A line's calculated angle is then its Bragg 2θ + z + (360/π) × (s/R) × cos �
 
 Each correction is left out, which makes it 0, or is `:held(value)`, or is `:refined(value)` from there, as in `Alignment(offset: :held(0.02), height: :refined(0.0), radius: 240.0)`. It's `Alignment(…)` that refuses a bad value, with a `unitcell.BadAlignment`. Refined values may pass the limits. Each refined correction counts as a free parameter.
 
-**Refining both corrections together gives large errors,** since they shift the lines almost alike. For nine quartz lines, the height's error grows from 0.004 mm to 0.28 mm, and a's grows 14 times. If you can, measure the offset with a standard, and hold it.
+**Refining both corrections together gives large errors,** since they shift the lines almost alike. For nine quartz lines, the height's error grows from 0.004 mm to 0.28 mm, and a's grows 14 times. If you can, [measure the offset with a standard](#measuring-the-offset-with-a-standard), and hold it.
 
 A well-spread pattern reaches its best fit from a cell that's 2% out and corrections of 0, if each truly shifts the lines by up to 0.5°. **From a wilder start, with a correction refined, you may only get a fit that no small change improves.** The same goes if you keep a line that the corrections take below 0° or past 180°. Lines that barely fix the corrections, as a few over a narrow range do, can give absurd values with errors to match, or fail with `:not_converged`.
+
+## Holding parameters
+`held` names any of `:a`, `:b`, `:c`, `:alpha`, `:beta` and `:gamma`. Each keeps its starting value exactly, and has an error of 0. The rest of the cell, and any refined corrections, are fitted around it. So a textured specimen that shows only h k 0 lines can be refined if its c is known, by `refine(:hexagonal, start, wavelength, lines, held: [:c])`.
+
+Holding a parameter holds those that are tied to it, so `[:a]` holds all of a cubic cell. Naming an angle that the system fixes changes nothing. Only what's still refined counts as a free parameter, and the errors, the volume's too, take the held values as exact.
+
+All six may be held. If no correction is refined either, the call takes no step, and still gives the misfit, residuals and outliers. It needs at least one line with a weight.
+
+A well-spread pattern reaches its best fit around the held parameters from 2% out. **From a wilder start, with a parameter held, you may only get a fit that no small change improves.** In a rhombohedral, monoclinic or triclinic cell, the same goes for a pattern that isn't well spread, such as one in which a single line outweighs all the rest many thousands of times. There the lines may also fit two cells equally well, as h k 0 lines do for β and 180° − β, and you get one of them. Held values that are far from the truth can leave no best cell, and the call then fails with `:not_converged`.
+
+### Measuring the offset with a standard
+Start from the standard's certified cell, hold all of it, and refine the offset.
+
+```stet
+import lab/unitcell { Alignment, Cell, Line, Parameter }
+
+fn main() {
+  a = 5.431144
+  certified = Cell { a, b: a, c: a, alpha: 90.0, beta: 90.0, gamma: 90.0 }
+  lines = [
+    Line { h: 1, k: 1, l: 1, two_theta: 28.524 },
+    Line { h: 2, k: 2, l: 0, two_theta: 47.380 },
+    Line { h: 3, k: 1, l: 1, two_theta: 56.203 },
+    Line { h: 4, k: 0, l: 0, two_theta: 69.206 },
+    Line { h: 3, k: 3, l: 1, two_theta: 76.455 },
+    Line { h: 4, k: 2, l: 2, two_theta: 88.104 },
+    Line { h: 5, k: 1, l: 1, two_theta: 95.030 },
+    Line { h: 4, k: 4, l: 0, two_theta: 106.782 },
+  ]
+
+  alignment = Alignment(offset: :refined(0.0))
+  standard =
+    unitcell.refine(:cubic, certified, 1.5406, lines, alignment: alignment, held: Parameter.all)
+  if standard.correction_errors is some(errors) {
+    Console.print("z = {standard.corrections.offset.to_fixed(4)} ± {errors.offset.to_fixed(4)}")
+  }
+}
+```
+That prints `z = 0.0805 ± 0.0007`. Then refine your own specimen with `Alignment(offset: :held(standard.corrections.offset))`.
 
 ## What comes out
 | Field | What it holds |
 |-|-|
 | `cell` | The refined cell |
-| `errors` | Each parameter's standard error, from the scatter of the lines. It's none if there are only as many lines as free parameters |
+| `errors` | Each parameter's standard error, from the scatter of the lines. A held one's is 0. They're none if there are only as many lines as free parameters |
 | `corrections`, `correction_errors` | The `offset` and the `height`, and their standard errors. One that's held or left out has an error of 0. The cell's errors allow for those that are refined |
 | `volume()`, `volume_error` | The cell's volume, and its standard error, which allows for the ties and all correlations. If `errors` is none, so are this and `correction_errors` |
 | `residuals` | Each line's measured 2θ less its calculated one, which includes the corrections. It's none for a line that was left out and can't diffract in the refined cell |
@@ -101,32 +140,34 @@ A well-spread pattern reaches its best fit from a cell that's 2% out and correct
 Otherwise it fails with a `unitcell.Failure`, which prints as a sentence:
 - `:zero_indices(i)`, `:bad_angle(i)` or `:bad_weight(i)` for a bad line, and `:out_of_reach(i)` for one that can't diffract in the starting cell.
 - `:bad_wavelength`, `:impossible_cell` or `:broken_ties`.
-- `:undetermined` if the lines don't fix every free parameter, as when they're all h k 0, or when they share one Bragg angle and a correction is refined.
+- `:undetermined` if the lines don't fix every free parameter, as when they're all h k 0 and c isn't held, or when they share one Bragg angle and a correction is refined.
 - `:not_converged` if no cell fits best, as when the lines would need an infinite length, or if the fit ran out of steps. Rounding can also hide a best cell that exists, if the weights differ by a factor of about 1e8 or more, or if a heavy, misindexed line that's kept makes that cell all but flat.
 
 ## Outliers
-A line is rejected if it lies too far from where a fit of the others predicts it, with the same corrections held or refined, by Student's t. One or two good patterns in a hundred lose a line by chance, and now and then several. At most one line is rejected for every three beyond the number of free parameters.
+A line is rejected if it lies too far from where a fit of the others predicts it, with the same parameters held and the same corrections held or refined, by Student's t. One or two good patterns in a hundred lose a line by chance, and now and then several. At most one line is rejected for every three beyond the number of free parameters.
 
 Bad lines can be missed, so look at the residuals too:
 - If more are bad than may be rejected, they can all be missed. With just that many, in a pattern of 7 to 21 lines, some are missed up to one time in ten.
 - Bad lines that agree with one another, and together outweigh the rest, can be kept, even in place of a good one.
 - If only two lines fix a parameter and they disagree, both are kept. If one is so far out that no cell could explain it, other bad lines can be missed too.
 
-The search takes time in proportion to the square of the number of lines: about 10 ms for 100 triclinic lines, a second for 1,000 and over a minute for 10,000. With `reject_outliers: false`, 10,000 take about 20 ms.
+The search takes time in proportion to the square of the number of lines: about 10 ms for 100 triclinic lines, a second for 1,000 and over a minute for 10,000. With `reject_outliers: false`, 10,000 take about 20 ms. Holding a parameter of a rhombohedral, monoclinic or triclinic cell can double those times.
 
 ## What's proved
 - Every trial step is accepted or reverted before the next begins. The types enforce that.
 - A reverted step leaves the cell, the corrections and the misfit exactly as they were, and an accepted one lowers the misfit. The refined cell and corrections are where the steps end, and never fit the kept lines worse than the starting ones do.
 - The starting misfit, each step's and the final one are each calculated from their own cell and corrections, over the same lines: all that have a weight, but for the listed outliers. The starting and final misfits are never negative. The residuals are calculated from the refined cell and corrections.
 - The system's ties hold exactly after every step, and in the refined cell.
+- A parameter that you hold has exactly its starting value after every step and in the answer, and has an error of 0. If the whole cell is held, the volume's error is 0 too.
+- With no free parameter, no step is taken. A call with no line that has a weight fails.
 - A correction that's held or left out has exactly its value after every step and in the answer, and has an error of 0. The corrections and the volume have errors just when the cell does.
 - An offset, a radius or a height is refused just when it breaks its limit, and the failure names one that does.
-- The outliers are positions of lines that had a weight, each listed once, in order. There's at most one for every three lines beyond the number of free parameters, counting the refined corrections, and none if `reject_outliers` is false.
+- The outliers are positions of lines that had a weight, each listed once, in order. There's at most one for every three lines beyond the number of free parameters, counting the refined corrections and not the held parameters, and none if `reject_outliers` is false.
 - A call with a line whose indices are all zero fails.
 - A line, a wavelength or a starting cell is refused only for a fault that it has, and the failure names the right line. That doesn't cover `:undetermined` or `:not_converged`.
 - Every call ends, no more than `max_steps` steps are reported, and no index or count goes out of range.
 
-The proofs stop short of the arithmetic. They take the formulas for angles, corrections and misfits, the test of whether a cell encloses a volume, and each system's number of free parameters, as given. Nor do they say that any call succeeds, or that any line is rejected.
+The proofs stop short of the arithmetic. They take the formulas for angles, corrections and misfits, and the test of whether a cell encloses a volume, as given. Nor do they say that any call succeeds, or that any line is rejected.
 
 ## What's checked at run time
 - A cell is returned only if the lines fix it, and no further step could gain more than the misfit's rounding. That's checked on every call, and the check itself is only tested.
@@ -136,9 +177,9 @@ The proofs stop short of the arithmetic. They take the formulas for angles, corr
 ## What's only tested
 - Angles, corrections, volumes, misfits and derivatives agree with a separate model that builds the cell from vectors.
 - Good input succeeds and reaches the minimum in all seven systems, even for a nearly flat cell, a rough start or a line with a huge weight.
-- A well-spread pattern reaches its best fit with either correction refined, or both.
+- A well-spread pattern reaches its best fit with either correction refined, or both, and around any held parameters. With parameters held, a ridge of the misfit, or a length that's running off to infinity, isn't taken for a best fit.
 - Adding the same amount to every angle and to the given offset changes only the offset.
-- The errors match textbook cases, and the spread of simulated refinements. That includes the corrections' and the volume's.
+- The errors match textbook cases, and the spread of simulated refinements. That includes the corrections' and the volume's, and those of a cell that's partly held.
 - A program that was written before there were corrections still compiles, unless it has a pattern that names every field of a `Refinement` or a `Step`. That needs a `..` now.
 - Which lines are rejected, including the level of the t test, that a good line which was set aside is judged anew, and that a very heavy line or one near 180° is judged like any other.
 - A lower `max_steps` gives the same answer or fails.
