@@ -6,11 +6,10 @@
 
 must only panic explicitly
 
-import arrays
 import ./alignment { Corrections }
 import ./cell { Cell }
 import ./fit { Fit }
-import ./least_squares { Row, dot, zeros }
+import ./least_squares { Row, dot, scaled, zeros }
 
 // The relative change over which the curvature is measured.
 const nudge = 1e-7
@@ -22,7 +21,7 @@ const stride = 1e-2
 pub fn way_down(fit: Fit, margin: F64) -> Row? {
   full_step = try newton_step(fit)
   for fraction in [1.0, 0.1, 0.01] {
-    step = arrays.map(full_step, amount => amount * fraction)
+    step = scaled(full_step, fraction)
     if misfit_after(fit, step) is some(misfit) and misfit < fit.misfit - margin { return step }
   }
 
@@ -96,4 +95,8 @@ fn moved(fit: Fit, step: Row) -> (Cell, Corrections) {
   (fit.cell + fit.cell * change, fit.corrections + adjustment)
 }
 
-fn times(matrix: [Row; 8], vector: Row) -> Row { arrays.map(matrix, row => dot(row, vector)) }
+fn times(matrix: [Row; 8], vector: Row) -> Row {
+  var product = zeros
+  for i, row in matrix { product[i] = dot(row, vector) }
+  product
+}

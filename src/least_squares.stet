@@ -91,6 +91,12 @@ fn Problem.column_length(self, column: Int) -> F64 {
   length
 }
 
+pub fn scaled(row: Row, factor: F64) -> Row {
+  var product = row
+  for edit number in product { number *= factor }
+  product
+}
+
 pub fn dot<n>(left: [F64; n], right: [F64; n]) -> F64 {
   var total = 0.0
   for i in 0..n { total += left[i] * right[i] }

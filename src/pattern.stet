@@ -2,7 +2,6 @@
 
 must only panic explicitly
 
-import arrays
 import math { pi }
 import extra/dual { Dual, Elementary }
 import ./alignment { Alignment, Corrections, Shift, aligned }
@@ -167,9 +166,11 @@ pub fn Pattern.tangents(self, cell: Cell, directions: [Cell]) -> List<[F64; 6]> 
   claim result.size == directions.size
 
   Metric { hh, kk, ll, kl, lh, hk } = @dual_metric(cell)
-  directions.map(
-    along => arrays.map([hh, kk, ll, kl, lh, hk], term => dot(term.d, parameters_of(along)))
-  )
+  directions.map(direction => {
+    var tangent = [0.0; 6]
+    for i, term in [hh, kk, ll, kl, lh, hk] { tangent[i] = dot(term.d, parameters_of(direction)) }
+    tangent
+  })
 }
 
 // The metric, with its derivatives with respect to a relative change in each parameter.

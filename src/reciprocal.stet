@@ -9,12 +9,11 @@
 
 must only panic explicitly
 
-import arrays
 import math { pi }
 import ./alignment { Corrections }
 import ./cell { Cell }
 import ./constraints { Constraints }
-import ./least_squares { Problem, dot, zeros }
+import ./least_squares { Problem, dot, scaled, zeros }
 import ./pattern { Line, Metric, Pattern, misfit_of }
 
 // Newton's method usually needs fewer than 10 steps, but only trebles a sin²θ that's far too small.
@@ -192,8 +191,7 @@ fn slopes_determine(pattern: Pattern, constraints: Constraints, start: Cell) -> 
 
   var problem = Problem.new(constraints.directions().size + pattern.alignment.unknowns())
   for equation in pattern.equations(start, pattern.alignment.given(), constraints) {
-    size = equation.sensitivity()
-    problem.add(arrays.map(equation.slopes, slope => slope / size), 0.0)
+    problem.add(scaled(equation.slopes, 1.0 / equation.sensitivity()), 0.0)
     if problem.is_determined(unit: 1.0) { return true }
   }
 
