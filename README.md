@@ -154,23 +154,33 @@ Bad lines can be missed, so look at the residuals too:
 The search takes time in proportion to the square of the number of lines: about 10 ms for 100 triclinic lines, a second for 1,000 and over a minute for 10,000. With `reject_outliers: false`, 10,000 take about 20 ms. Holding a parameter of a rhombohedral, monoclinic or triclinic cell can double those times.
 
 ## What's proved
+The steps:
 - Every trial step is accepted or reverted before the next begins. The types enforce that.
-- A reverted step leaves the cell, the corrections and the misfit exactly as they were, and an accepted one lowers the misfit. The refined cell and corrections are where the steps end, and never fit the kept lines worse than the starting ones do.
-- The starting misfit, each step's and the final one are each calculated from their own cell and corrections, over the same lines: all that have a weight, but for the listed outliers. The starting and final misfits are never negative. The residuals are calculated from the refined cell and corrections.
-- The system's ties hold exactly after every step, and in the refined cell.
-- A parameter that you hold has exactly its starting value after every step and in the answer, and has an error of 0. If the whole cell is held, the volume's error is 0 too.
-- With no free parameter, no step is taken. A call with no line that has a weight fails.
-- A correction that's held or left out has exactly its value after every step and in the answer, and has an error of 0. The corrections and the volume have errors just when the cell does.
-- An offset, a radius or a height is refused just when it breaks its limit, and the failure names one that does.
-- The outliers are positions of lines that had a weight, each listed once, in order. There's at most one for every three lines beyond the number of free parameters, counting the refined corrections and not the held parameters, and none if `reject_outliers` is false.
-- A call with a line whose indices are all zero fails.
-- A line, a wavelength or a starting cell is refused only for a fault that it has, and the failure names the right line. That doesn't cover `:undetermined` or `:not_converged`.
-- Every call ends, no more than `max_steps` steps are reported, and no index or count goes out of range.
+- A reverted step leaves the cell, the corrections and the misfit exactly as they were, and an accepted one lowers the misfit.
+- The refined cell and corrections are where the steps end, and never fit the kept lines worse than the starting ones do.
+- Every call ends, with no index out of range, and reports no more than `max_steps` steps. With no free parameter, it takes none.
 
-The proofs stop short of the arithmetic. They take the formulas for angles, corrections and misfits, and the test of whether a cell encloses a volume, as given. Nor do they say that any call succeeds, or that any line is rejected.
+What stays exact, after every step and in the answer:
+- The system's ties hold.
+- A parameter that you hold keeps its starting value, and so do those that are tied to it.
+- A correction that's held or left out keeps its value.
+
+What's reported:
+- Each misfit, from the starting one to the final one, is calculated from its own cell and corrections. All are over the same lines: those that have a weight and aren't listed as outliers. The starting and final misfits are never negative.
+- The residuals are calculated from the refined cell and corrections.
+- A parameter that you name in `held` has an error of 0, and so has a correction that isn't refined. If the whole cell is held, so has the volume. For a parameter that's only tied to a held one, the error of 0 is tested and not proved.
+- The corrections and the volume have errors just when the cell does.
+- The outliers are positions of lines that had a weight, each listed once, in order. There's at most one for every three such lines beyond the number of free parameters, and none if `reject_outliers` is false.
+
+What's refused:
+- A call fails if a line's indices are all zero, or if no line has a weight.
+- An offset, a radius or a height is refused just when it breaks its limit, and the failure names one that does.
+- A line, a wavelength or a starting cell is refused only for a fault that it has, and the failure names the right line. That doesn't cover `:undetermined` or `:not_converged`.
+
+The proofs stop short of the arithmetic. They take the formulas for angles, corrections and misfits, and the test of whether a cell encloses a volume, as given. Nor do they say that any call succeeds, that the cell is the best fit, that the other errors are the right size, or that a bad line is rejected.
 
 ## What's checked at run time
-- A cell is returned only if the lines fix it, and no further step could gain more than the misfit's rounding. That's checked on every call, and the check itself is only tested.
+- A cell is returned only if the lines fix it, and no small change could lower the misfit by more than its rounding. That's checked on every call, and the check itself is only tested. It can't tell whether a different cell fits better still, as one may when a parameter is held or a correction is refined.
 - No misfit is NaN, since a trial that gives a line a residual of NaN is reverted.
 - A few internal assumptions would panic if they were wrong, such as that a cell with a misfit gives each fitted line an angle.
 
