@@ -270,3 +270,32 @@ test "a standard with the offset held takes no step, and still has its lines jud
 
   expect refine_standard([], alignment) fails :undetermined
 }
+
+const longer_silicon: List<Line> = silicon + lines_of([(5, 3, 1, 114.166)])
+
+fn refine_silicon_with_both(lines: [Line]) -> Refinement {
+  refine_silicon(lines, Alignment(offset: :refined(0.0), height: :refined(0.0), radius: 240.0))
+}
+
+test "silicon loses a bad 1 1 1, though both corrections together could all but explain it" {
+  var lines = longer_silicon
+  lines[0].two_theta = 29.524
+  refined = refine_silicon_with_both(lines)
+  expect refined.outliers == [0] and reads(refined.residuals[0], "1.002")
+  expect reads(refined.cell.a, "5.43094") and reads(refined.errors?.a, "0.00164")
+  expect reads(refined.corrections.offset, "0.065")
+    and reads(refined.correction_errors?.offset, "0.107")
+  expect reads(refined.misfit * 1e5, "2.3007")
+
+  lines[0] = each(Line { ..silicon[0], two_theta: 33.524 }, Line { ..silicon[0], l: 0 })
+  worse = refine_silicon_with_both(lines)
+  expect worse.outliers == [0] and worse.cell == refined.cell
+}
+
+test "eight silicon lines lose a 1 1 1 that's misread by 0.6°, with both corrections refined" {
+  var lines = silicon
+  lines[0].two_theta = 29.124
+  refined = refine_silicon_with_both(lines)
+  expect refined.outliers == [0] and reads(refined.misfit * 1e5, "2.2771")
+  expect reads(refined.cell.a, "5.43157") and reads(refined.errors?.a, "0.00360")
+}
