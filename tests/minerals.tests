@@ -299,3 +299,27 @@ test "eight silicon lines lose a 1 1 1 that's misread by 0.6°, with both correc
   expect refined.outliers == [0] and reads(refined.misfit * 1e5, "2.2771")
   expect reads(refined.cell.a, "5.43157") and reads(refined.errors?.a, "0.00360")
 }
+
+const longer_gypsum: List<Line> = gypsum + lines_of([(1, 5, 0, 34.505)])
+
+fn refine_gypsum_with_beta_held(lines: [Line]) -> Refinement {
+  refine(:monoclinic, Cell { ..gypsum_cell, beta: 118.4 }, wavelength, lines, held: [:beta])
+}
+
+test "gypsum with β held loses a misindexed 1 2 −1, and no good line" {
+  var lines = longer_gypsum
+  lines[3].l = -3
+  refined = refine_gypsum_with_beta_held(lines)
+  expect refined.outliers == [3] and reads(refined.residuals[3], "-22.776")
+  expect reads(refined.cell.c, "6.51908") and reads(refined.errors?.c, "0.00195")
+  expect reads(refined.volume(), "495.034") and reads(refined.volume_error, "0.149")
+  expect reads(refined.misfit * 1e5, "6.9439")
+}
+
+test "gypsum with β held loses a misindexed 1 1 0, and no good line" {
+  var lines = longer_gypsum
+  lines[1].l = 2
+  refined = refine_gypsum_with_beta_held(lines)
+  expect refined.outliers == [1] and reads(refined.misfit * 1e4, "1.4265")
+  expect reads(refined.cell.c, "6.52072") and reads(refined.errors?.c, "0.00260")
+}
