@@ -15,11 +15,16 @@
 9. A program that asks for no correction runs unedited, and gets the answers that it got before there were corrections, as quickly. But one that names every field of a result may need an edit when results gain a field.
 10. A parameter that I hold never moves, not even by rounding.
 11. A program that holds no parameter runs unedited, and gets the answers that it got before parameters could be held, as quickly.
+12. If a line may be rejected, and the others are good and enough to check one another, a line that their fit plainly misses is never kept, whatever I hold or refine.
+13. When just that line is rejected, I get the answer that a weight of 0 on it would give.
+
+Rules 9 and 11 give way only where the old answer broke rule 12.
 
 ## Other rules
 - There's one wavelength for the whole pattern, and a line's angle is 2θ, in degrees.
 - An outlier is a line that disagrees with the rest by more than their scatter can explain, at a level of 1% for the whole pattern. It's judged by a fit of the others with the same parameters held, and the same corrections held or refined.
 - The search for outliers sets lines aside one at a time. It needn't resist several bad lines that agree, or be fast for thousands of lines.
+- If leaving out either of two lines would let the rest fit about equally well, the others can't tell which is bad, and either may be rejected.
 - The reported steps are those of the final fit, from the starting cell and the given corrections, to the lines that were kept. The fits that looked for outliers obey the same rules, and aren't reported.
 - A fitted line that can't diffract in the starting cell fails the call. So a good line at 170° fails a start that's 0.4% too small. Whether a line can diffract depends on the cell alone, and not on the corrections.
 - A line's calculated angle is its Bragg 2θ + z + (360/π) × (s/R) × cos θ. The offset z and the height s are each left out, held or refined.

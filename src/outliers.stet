@@ -8,8 +8,8 @@ must only panic explicitly
 
 import math { pi }
 import ./fit { Fit }
-import ./least_squares { Problem, Unknowns, dot, zeros }
-import ./marquardt { descend, has_converged, linearize, problem_of }
+import ./least_squares { Problem, Row, Unknowns, dot, zeros }
+import ./marquardt { Linearized, descend, has_converged, linearize, problem_of }
 import ./pattern { Equation, Line, Pattern }
 import ./reciprocal { can_determine }
 import ./student
@@ -25,6 +25,13 @@ const least_outlier = 1e-6
 // the problem is solved without it. No more than six lines can have so much.
 const high_leverage = 0.999
 
+// With more leverage than this, the others check a line so weakly that slopes can't clear it.
+const doubtful_leverage = 0.9
+
+// A rival has to leave less misfit than the worst line does, by this many times the scatter.
+// Anything less is a tie that chance could turn either way.
+const rival_lead = 4.0
+
 // A bad line can keep a fit crawling for thousands of steps, so after this many the search takes it
 // for one with no best cell. If this were the caller's limit, that would change the outliers.
 const search_steps = 500
@@ -36,7 +43,8 @@ pub fn find(unrefined: Fit) -> List<Size> {
   claim 3 * result.size <= max(unrefined.spare_lines(), 0)
 
   var suspects = List<Size>(), outliers = List<Size>(), undecided = List<Size>()
-  var survey = survey_of(fit_without(unrefined, [], search_steps))
+  var rest = fit_without(unrefined, [], search_steps)
+  var survey = survey_of(rest)
 
   // Setting aside more than this would leave only lines that happen to agree closely.
   for round in 0..unrefined.spare_lines() / 3 {
@@ -45,13 +53,16 @@ pub fn find(unrefined: Fit) -> List<Size> {
     // No line is set aside twice, so none can be listed twice.
     invariant are_fitted_once(suspects, unrefined.pattern)
     invariant are_fitted_once(outliers, unrefined.pattern)
-    invariant if survey.worst is some(worst) {
-      unrefined.pattern.has_fitted_line(worst) and not suspects.has(worst)
-    }
+    invariant if survey.worst is some(worst) { rest.pattern.has_fitted_line(worst) }
+    invariant fits_only_others(rest.pattern, unrefined.pattern, suspects)
 
-    suspect = survey.worst else break
+    worst = survey.worst else break
+
+    // Rivals cost a fit each, so they're tried only until a suspect turns out to be innocent.
+    rivals: List<Size> = if outliers.size == round { rivals_in(rest) } else { [] }
+    (suspect, others) = set_aside(worst, rivals, rest, unrefined.pattern)
     suspects.push(suspect)
-    rest = fit_without(unrefined, suspects, search_steps)
+    rest = others
     next = survey_of(rest)
 
     // If only two lines fix a parameter and they disagree, there's no telling which is wrong. Both
@@ -76,9 +87,45 @@ spec fn are_fitted_once(positions: [Size], pattern: Pattern) -> Bool {
   }
 }
 
+// Whether each line that's fitted in `part` is fitted in `whole` too, and isn't one that's left
+// out.
+spec fn fits_only_others(part: Pattern, whole: Pattern, left_out: [Size]) -> Bool {
+  every position: Size {
+    if part.has_fitted_line(position) {
+      whole.has_fitted_line(position) and not left_out.has(position)
+    }
+  }
+}
+
 // Refines afresh from the starting cell, as if the lines at these positions had no weight.
 pub fn fit_without(unrefined: Fit, left_out: [Size], max_steps: Size) -> Fit {
+  claim fits_only_others(result.pattern, unrefined.pattern, left_out)
+
   descend(unrefined.restarted_without(left_out), max_steps)
+}
+
+// Returns the line to set aside from a fit, and the fit without it. That's the worst one by the
+// slopes, unless a rival's removal really does more, and enough to show that it's bad.
+fn set_aside(worst: Size, rivals: [Size], fit: Fit, pattern: Pattern) -> (Size, Fit) {
+  claim result.0 == worst or rivals.has(result.0)
+  claim fits_only_others(result.1.pattern, fit.pattern, [result.0])
+
+  var suspect = worst, rest = fit_without(fit, [worst], search_steps)
+  for rival in rivals {
+    invariant suspect == worst or rivals.has(suspect)
+    invariant fits_only_others(rest.pattern, fit.pattern, [suspect])
+
+    if rival == worst { continue }
+    others = fit_without(fit, [rival], search_steps)
+    if rest.misfit - others.misfit > rival_lead * scatter_of(others)
+        and is_significant(fit.misfit - others.misfit, pattern, others)
+        and has_converged(others) {
+      suspect = rival
+      rest = others
+    }
+  }
+
+  (suspect, rest)
 }
 
 // The line whose removal would lower the misfit most, and how many lines can't be checked,
@@ -99,12 +146,7 @@ fn survey_of(fit: Fit) -> Survey {
 
   var survey = Survey {}, largest_drop = 0.0
   for equation in linearized.equations {
-    leverage = linearized.problem.variance(equation.slopes)
-    drop = if leverage <= high_leverage {
-      (equation.residual - dot(equation.slopes, step)).powi(2) / (1.0 - leverage)
-    } else if can_determine(fit.pattern.without([equation.line]), fit.constraints, fit.start) {
-      drop_without(equation, linearized.equations, fit.unknowns())
-    } else {
+    drop = drop_of(equation, linearized, step, fit) else {
       survey.unchecked += 1
       continue
     }
@@ -116,6 +158,41 @@ fn survey_of(fit: Fit) -> Survey {
   }
 
   survey
+}
+
+// A bad line can drag a fit so far that the slopes there blame a good one. So this returns the
+// lines that might be worst by slopes that no fit has moved: each that accounts for most of the
+// misfit, or has a doubtful leverage. Few can do either, however many lines there are.
+fn rivals_in(fit: Fit) -> List<Size> {
+  claim every rival in result { fit.pattern.has_fitted_line(rival) }
+
+  equations = fit.pattern.measured_equations(fit.start, fit.constraints)
+  linearized = Linearized { equations, problem: problem_of(equations, fit.unknowns()) }
+  step = linearized.problem.solve(0.0)
+  misfit = equations.sum(equation => (equation.residual - dot(equation.slopes, step)).powi(2))
+
+  var rivals = List<Size>()
+  for equation in equations {
+    drop = drop_of(equation, linearized, step, fit) else continue
+    if drop > 0.5 * misfit or linearized.problem.variance(equation.slopes) > doubtful_leverage {
+      rivals.push(equation.line)
+    }
+  }
+
+  rivals
+}
+
+// How far a line's removal would lower the misfit, or none if it can't be checked. `step` solves
+// the linear problem.
+fn drop_of(equation: Equation, linearized: Linearized, step: Row, fit: Fit) -> F64? {
+  leverage = linearized.problem.variance(equation.slopes)
+  if leverage <= high_leverage {
+    (equation.residual - dot(equation.slopes, step)).powi(2) / (1.0 - leverage)
+  } else if can_determine(fit.pattern.without([equation.line]), fit.constraints, fit.start) {
+    drop_without(equation, linearized.equations, fit.unknowns())
+  } else {
+    none
+  }
 }
 
 // How far the sum of squares would fall without one equation, by solving the others.
@@ -130,17 +207,11 @@ fn those_that_disagree(suspects: [Size], pattern: Pattern, rest: Fit) -> List<Si
   proved require are_fitted_once(suspects, pattern)
   claim are_fitted_once(result, pattern) and result.size <= suspects.size
 
-  spare_lines = rest.spare_lines()
-  if spare_lines < 1 { panic("only a third of the spare lines are set aside") }
   linearized = linearize(rest)
   if not linearized.is_minimum(rest) { return [] }
 
   metric = pattern.metric(rest.cell)
   shift = pattern.alignment.shift(rest.corrections)
-  scatter = rest.misfit / F64(spare_lines)
-
-  // The worst of many lines is bound to look unlikely, so they share the chance between them.
-  chance = false_alarm_chance / F64(pattern.lines.count(line => line.is_fitted()))
 
   var disagreeing = List<Size>()
   for done, suspect in suspects {
@@ -152,12 +223,26 @@ fn those_that_disagree(suspects: [Size], pattern: Pattern, rest: Fit) -> List<Si
       continue
     }
 
-    t = deviation(line, rest, linearized.problem) / scatter.sqrt()
-    if student.tail(t, spare_lines) < chance { disagreeing.push(suspect) }
+    added = deviation(line, rest, linearized.problem).powi(2)
+    if is_significant(added, pattern, rest) { disagreeing.push(suspect) }
   }
 
   disagreeing
 }
+
+// Whether one of the pattern's lines, in adding this much to the misfit of the rest, adds more than
+// their scatter can explain.
+fn is_significant(added: F64, pattern: Pattern, rest: Fit) -> Bool {
+  spare_lines = rest.spare_lines()
+  if spare_lines < 1 { panic("only a third of the spare lines are set aside") }
+
+  // The worst of many lines is bound to look unlikely, so they share the chance between them.
+  chance = false_alarm_chance / F64(pattern.lines.count(line => line.is_fitted()))
+  added > 0.0 and student.tail((added / scatter_of(rest)).sqrt(), spare_lines) < chance
+}
+
+// The variance of a line whose weight is 1.
+fn scatter_of(fit: Fit) -> F64 { fit.misfit / F64(fit.spare_lines()) }
 
 // How many standard errors a line lies from where the fit of the rest predicts it, if the scatter
 // is 1. It's measured in sin²θ, because near 180° an angle's slope has no limit, and then there's

@@ -129,6 +129,35 @@ pub fn Pattern.equations(
   equations
 }
 
+// Returns like equations for the given corrections, but linearized about the lines' measured angles
+// and not their calculated ones. Since sin²θ is linear in the metric, these hold for a long step
+// too, so long as it brings the lines to where they were read.
+pub fn Pattern.measured_equations(self, cell: Cell, constraints: Constraints) -> List<Equation> {
+  claim every equation in result { @has_fitted_line(equation.line) }
+
+  metric = @dual_metric(cell)
+  shift = @alignment.shift(@alignment.given())
+  directions = constraints.directions()
+
+  var equations = List<Equation>()
+  for position, line in @lines {
+    if not line.is_fitted() { continue }
+
+    // The shift depends on the Bragg angle, but so weakly that each pass gains a digit.
+    var bragg = line.two_theta
+    for _ in 0..3 { bragg = shift.removed_from(line.two_theta, bragg) }
+
+    scale = line.weight.sqrt()
+    to_degrees = shift.stretch(bragg) * (360.0 / pi) / sine_of(bragg)
+    excess = (metric.sine_squared(line) - sine_of(0.5 * bragg).powi(2)) * (scale * to_degrees)
+    var slopes = slopes_along(directions, excess)
+    @alignment.put_slopes(edit slopes, directions.size, bragg, scale)
+    equations.push(Equation { line: position, slopes, residual: -excess.v })
+  }
+
+  equations
+}
+
 // Where a cell puts a line, as sin²θ, with a slope for each of its free parameters. Unlike the
 // angle, that goes smoothly on past 1, where the line is out of reach.
 pub data Prediction { sine_squared: F64, slopes: Row }
