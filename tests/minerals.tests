@@ -323,3 +323,49 @@ test "gypsum with β held loses a misindexed 1 1 0, and no good line" {
   expect refined.outliers == [1] and reads(refined.misfit * 1e4, "1.4265")
   expect reads(refined.cell.c, "6.52072") and reads(refined.errors?.c, "0.00260")
 }
+
+const textured_cell = Cell { a: 5.8, b: 8.2, c: 7.1, alpha: 90.0, beta: 90.6, gamma: 90.0 }
+
+// These are the textured lines, with 2 1 0 read at the given angle. It should be 32.727.
+fn textured(two_theta: F64) -> List<Line> {
+  lines_of([
+    (1, 1, 0, 18.723),
+    (0, 2, 0, 21.663),
+    (1, 2, 0, 26.568),
+    (2, 0, 0, 30.807),
+    (2, 1, 0, two_theta),
+    (1, 3, 0, 36.299),
+    (2, 2, 0, 37.989),
+    (0, 4, 0, 44.131),
+    (2, 3, 0, 45.568),
+    (3, 1, 0, 48.310),
+  ])
+}
+
+test "a textured pattern that fits best at β = 90° is undetermined" {
+  lines = textured(32.727)
+  expect refine(:monoclinic, textured_cell, wavelength, lines, held: [:a, :c]) fails :undetermined
+}
+
+test "a misread line doesn't save the textured pattern from being undetermined" {
+  lines = textured(each(33.227, 35.727))
+  expect refine(:monoclinic, textured_cell, wavelength, lines, held: [:a, :c]) fails :undetermined
+}
+
+test "the textured pattern can be refined once β is held too" {
+  upright = Cell { ..textured_cell, beta: 90.0 }
+  refined = refine(:monoclinic, upright, wavelength, textured(32.727), held: [:a, :c, :beta])
+  expect reads(refined.cell.b, "8.20189") and reads(refined.errors?.b, "0.00167")
+  expect refined.outliers.is_empty()
+
+  misread = refine(:monoclinic, upright, wavelength, textured(33.227), held: [:a, :c, :beta])
+  expect reads(misread.cell.b, "8.20189") and reads(misread.errors?.b, "0.00177")
+  expect misread.outliers == [4]
+}
+
+test "the textured pattern fixes β if a is held a little longer" {
+  start = Cell { ..textured_cell, a: 5.81 }
+  refined = refine(:monoclinic, start, wavelength, textured(32.727), held: [:a, :c])
+  expect reads(refined.cell.beta, "93.249") and reads(refined.errors?.beta, "0.205")
+  expect refined.outliers.is_empty()
+}
