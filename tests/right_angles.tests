@@ -1,0 +1,100 @@
+// Lines that fit best at an angle where they don't fix it.
+//
+// In a monoclinic cell, h k 0 lines measure a sin β, as an orthorhombic cell's measure a. So that
+// cell's refinement says what's right: if it needs more than the held a, they fit best at 90°.
+
+import random
+import ../src/samples { cell_of, copper, exact_line, misaligned, radius }
+import ../unitcell { Alignment, Cell, Corrections, Line, Options, Parameter, System, refine }
+
+const keep_all = Options { reject_outliers: false }
+const upright = cell_of(:orthorhombic)
+
+fn textured_lines(cell: Cell) -> List<Line> {
+  [0, 1, 2, 3].flat_map(k => [1, 2, 3, 4].map(h => exact_line(cell, h + k, k, 0)))
+}
+
+fn with_noise(lines: [Line], edit rng: random.Rng) -> List<Line> {
+  var noisy = copy lines
+  for edit line in noisy { line.two_theta += 0.01 * rng.normal() }
+  noisy
+}
+
+// Draws an angle that's from 0.1° to 1.8° away from 90°.
+fn near_right(edit rng: random.Rng) -> F64 {
+  90.0 + [-1.0, 1.0][rng.below(2)] * (0.1 + 1.7 * rng.float())
+}
+
+// Ways to refine that leave β as the only angle that's free.
+fn each_with_beta_free() -> (System, List<Parameter>) {
+  each((:monoclinic, [:a, :c]), (:triclinic, [:a, :c, :alpha, :gamma]))
+}
+
+test "h k 0 lines are undetermined just when they need more than the held a" (
+  seed: Int,
+  refines_offset: Bool,
+  refines_height: Bool,
+) {
+  var rng = random.new(seed)
+  (system, held) = each_with_beta_free()
+  alignment = Alignment(
+    offset: if refines_offset { :refined(0.0) } else { :held(0.1) },
+    height: if refines_height { :refined(0.0) } else { :held(-0.2) },
+    radius: radius,
+  )
+
+  needed = Corrections { offset: 0.1, height: -0.2 }
+  lines = with_noise(misaligned(textured_lines(upright), upright, needed), edit rng)
+  model = refine(:orthorhombic, upright, copper, lines, keep_all, alignment, [:c])
+  start = Cell { ..upright, b: upright.b * 1.02, beta: near_right(edit rng) }
+  refined = refine(system, start, copper, lines, keep_all, alignment, held) catch failure {
+    expect failure is :undetermined and model.cell.a > upright.a
+    return
+  }
+
+  expect (upright.a * refined.cell.beta.to_radians().sin()).is_near(model.cell.a, 1e-6)
+}
+
+test "calculated lines that fit exactly at 90° are undetermined too" {
+  (system, held) = each_with_beta_free()
+  start = Cell { ..upright, beta: each(88.2, 90.6, 110.0) }
+  expect refine(system, start, copper, textured_lines(upright), held: held) fails :undetermined
+}
+
+test "lines are undetermined at their best fit, whatever angles they can't fix there" {
+  // No angles can space these planes as widely as a cell that's 0.1% larger does.
+  (system, truth, indices): (System, Cell, List<(Int, Int, Int)>) = each(
+    (:triclinic, upright, [(1, 0, 0), (0, 1, 0), (0, 0, 1)]),
+    (:triclinic, upright, [(1, 0, 0), (0, 1, 0), (1, 1, 0)]),
+    (:monoclinic, upright, [(0, 0, 1), (0, 1, 0), (0, 1, 1)]),
+    (:rhombohedral, cell_of(:cubic), [(1, 0, 0)]),
+    // These planes are furthest apart where cos α = 1/4.
+    (:rhombohedral, System.rhombohedral.tie(Cell { ..upright, alpha: 75.5225 }), [(1, 1, 0)]),
+  )
+
+  larger = Cell { ..truth, a: truth.a * 1.001, b: truth.b * 1.001, c: truth.c * 1.001 }
+  lines =
+    [1, 2, 3].flat_map(n => indices.map(((h, k, l)) => exact_line(larger, n * h, n * k, n * l)))
+  tilt = Cell { a: 0.0, b: 0.0, c: 0.0, alpha: 1.0, beta: -1.5, gamma: 0.5 } * each(-1.0, 0.3, 1.0)
+  start = system.tie(truth + tilt)
+  expect refine(system, start, copper, lines, keep_all, held: [:a, :b, :c]) fails :undetermined
+}
+
+test "a misread line is judged against the others' best fit, even if that's at 90°" (seed: Int) {
+  var rng = random.new(seed)
+  (system, held) = each_with_beta_free()
+  var lines = with_noise(textured_lines(upright), edit rng)
+  lines[rng.below(lines.size)].two_theta += [-1.0, 1.0][rng.below(2)] * (0.2 + 3.0 * rng.float())
+
+  // A good line that's lost by chance could tip the balance, so those draws are left aside.
+  model = refine(:orthorhombic, upright, copper, lines, held: [:c])
+  if model.outliers.size > 1 { return }
+
+  start = Cell { ..upright, b: upright.b * 1.02, beta: near_right(edit rng) }
+  refined = refine(system, start, copper, lines, held: held) catch failure {
+    expect failure is :undetermined and model.cell.a > upright.a
+    return
+  }
+
+  expect refined.outliers == model.outliers and model.cell.a < upright.a
+}
