@@ -32,7 +32,8 @@ Rules 9 and 11 give way only where the old answer broke rule 12.
 - A line that the corrections take below 0° or past 180° isn't refused. It's judged like any other, and is usually rejected.
 - Any of a, b, c, α, β and γ may be held at its starting value, and then has an error of 0. Holding one holds those that are tied to it. Naming one twice, or naming an angle that the system fixes, changes nothing.
 - The free parameters are those of the cell that are still refined, and the refined corrections. Only they count in whether the lines fix everything, in the errors, the volume's too, and in how many lines may be rejected.
-- With a parameter held in a rhombohedral, monoclinic or triclinic cell, whether the lines fix the rest depends on the cell, and is judged in the starting one. So with a held, axial lines fix β unless it starts at 90°. If the lines don't fix it at its best value, as when that's 90°, the call says `:not_converged`.
+- With a parameter held in a rhombohedral, monoclinic or triclinic cell, whether the lines fix the rest depends on the cell, and is judged in the starting one. So with a held, axial lines fix β unless it starts at 90°. It's judged again at the best fit, and the call says `:undetermined` if the kept lines don't fix an angle there, as when that's 90°.
+- A best fit within about 0.0003° of such an angle counts as at it. So does one within about 0.3° where the lines' slopes are too faint for the steps to settle. Lines that barely fix an angle at any value may run out of steps first, and then the call says `:not_converged`.
 - With no free parameter, a call takes no step, and still gives the misfit, residuals and outliers. With no fitted line, it fails as `:undetermined`.
 - A well-spread pattern reaches its best fit from a cell 2% out and corrections of 0, when each truly shifts it by up to 0.5°. That goes for the best fit around any held parameters too.
 - Every call gives the cell's volume. It and the corrections have errors just when the cell does, and a correction that isn't refined has an error of 0. A volume that's too large for an F64 is infinite.

@@ -221,7 +221,12 @@ pub fn refine(
 
   fit = screening.fit_without(unrefined, outliers, options.max_steps)
   linearized = marquardt.linearize(fit)
-  if not linearized.is_minimum(fit) { fail :not_converged }
+  match linearized.ending(fit) {
+    :minimum => {}
+    // A fit that ran out of steps beside a fold might have settled with more.
+    :fold if fit.steps.size < options.max_steps => fail :undetermined
+    :fold | :unfinished => fail :not_converged
+  }
 
   errors = standard_errors(fit, linearized.problem)
   Refinement {

@@ -51,6 +51,14 @@ pub fn Problem.is_determined(self, unit: F64 = 0.0) -> Bool {
   every j in 0..@unknowns { @triangle[j][j] > longest * negligible_pivot }
 }
 
+// The logarithm of the triangle's determinant, which grows as the equations fix the unknowns more
+// firmly. The determinant itself could overflow.
+pub fn Problem.log_determinant(self) -> F64 {
+  var total = 0.0
+  for j in 0..@unknowns { total += @triangle[j][j].ln() }
+  total
+}
+
 // Returns Marquardt's step, which solves (AᵀA + damping × diag(AᵀA)) x = Aᵀb.
 pub fn Problem.solve(self, damping: F64) -> Row {
   var damped = copy self

@@ -6,6 +6,7 @@ import ./alignment { Corrections }
 import ./cell { Cell }
 import ./curvature
 import ./fit { Fit }
+import ./fold
 import ./least_squares { Problem, Row, Unknowns }
 import ./pattern { Equation }
 import ./reciprocal
@@ -79,16 +80,28 @@ pub fn descend(take unrefined: Fit, max_steps: Size) -> Fit {
   fit
 }
 
-pub fn has_converged(fit: Fit) -> Bool { linearize(fit).is_minimum(fit) }
+pub fn has_converged(fit: Fit) -> Bool { linearize(fit).ending(fit) is :minimum }
 
-// Whether the fit that this stands for has converged.
-pub fn Linearized.is_minimum(self, fit: Fit) -> Bool {
-  if @problem.unknowns == 0 { return true }
-  if not (@problem.is_determined() and @is_settled()) { return false }
-  if not fit.constraints.is_curved() { return true }
+// No small change improves a fit that ends at a `:minimum` or a `:fold`, but at a fold the lines
+// don't fix its cell.
+pub type Ending = minimum | fold | unfinished
 
-  margin = @misfit_rounding()
-  curvature.way_down(fit, margin) is none and not curvature.is_running_off(fit, margin)
+// How the fit that this stands for has ended.
+pub fn Linearized.ending(self, fit: Fit) -> Ending {
+  if @problem.unknowns == 0 { return :minimum }
+
+  is_settled = @problem.is_determined() and @is_settled()
+  is_folded = fold.is_on(fit) or not is_settled and fold.is_near(fit)
+  if not (is_settled or is_folded) { return :unfinished }
+
+  if fit.constraints.is_curved() {
+    margin = @misfit_rounding()
+    if curvature.way_down(fit, margin) is not none or curvature.is_running_off(fit, margin) {
+      return :unfinished
+    }
+  }
+
+  if is_folded { :fold } else { :minimum }
 }
 
 // The linear problem that stands for a fit near its present cell.

@@ -208,7 +208,7 @@ fn those_that_disagree(suspects: [Size], pattern: Pattern, rest: Fit) -> List<Si
   claim are_fitted_once(result, pattern) and result.size <= suspects.size
 
   linearized = linearize(rest)
-  if not linearized.is_minimum(rest) { return [] }
+  if linearized.ending(rest) is not :minimum { return [] }
 
   metric = pattern.metric(rest.cell)
   shift = pattern.alignment.shift(rest.corrections)

@@ -1,0 +1,53 @@
+// Tells when a fit is on a fold: an angle at which the lines turn back, and so don't fix it.
+//
+// With a held, h k 0 lines measure a sin β, which is greatest at β = 90°. Lines that would need
+// more than that fit best right there, where β has no slope and so no error could be given.
+
+must only panic explicitly
+
+import ./cell { Cell, zero }
+import ./constraints { Constraints }
+import ./fit { Fit }
+import ./least_squares { Problem }
+import ./pattern { Equation }
+import ./reciprocal { can_determine }
+
+// A relative change in the angles. It's uneven, since a symmetric one could run along a fold.
+const tilt = Cell { ..zero, alpha: 1.0, beta: 0.7, gamma: 0.4 }
+
+// A fit that's within this tilt of a fold is on it, as far as the misfit's rounding can tell.
+const fine_tilt = 1e-5
+
+// Within this one, the slopes can be too faint for Marquardt's steps to settle.
+const coarse_tilt = 1e-2
+
+pub fn is_on(fit: Fit) -> Bool { may_fold(fit) and is_within(fine_tilt, fit) }
+
+pub fn is_near(fit: Fit) -> Bool { may_fold(fit) and is_within(coarse_tilt, fit) }
+
+// Lines that fix the cell with nothing held fix it at every angle.
+fn may_fold(fit: Fit) -> Bool {
+  fit.constraints.is_curved()
+    and not can_determine(fit.pattern, Constraints { system: fit.constraints.system }, fit.start)
+}
+
+// Whether a tilt either way would make the lines fix the cell over twice as firmly. Lines that fix
+// it weakly at every angle don't pass for a fold, as they would by a limit on the slopes.
+fn is_within(amount: F64, fit: Fit) -> Bool {
+  here = firmness(fit, 0.0) else panic("a fit's own cell has a misfit")
+  [amount, -amount].all(side => firmness(fit, side) is some(there) and there > here + F64(2).ln())
+}
+
+fn firmness(fit: Fit, amount: F64) -> F64? {
+  var problem = Problem.new(fit.unknowns())
+  for equation in try tilted(fit, amount) { problem.add(equation.slopes, 0.0) }
+  problem.log_determinant()
+}
+
+// Returns the equations with the free angles tilted, or none if that leaves no misfit.
+fn tilted(fit: Fit, amount: F64) -> List<Equation>? {
+  constraints = fit.constraints
+  cell = constraints.system.tie(constraints.hold(fit.cell + fit.cell * tilt * amount, fit.start))
+  if not cell.is_possible() or fit.pattern.misfit(cell, fit.corrections) is none { return none }
+  fit.pattern.equations(cell, fit.corrections, constraints)
+}
