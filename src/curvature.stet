@@ -9,13 +9,16 @@ must only panic explicitly
 import ./alignment { Corrections }
 import ./cell { Cell }
 import ./fit { Fit }
-import ./least_squares { Row, dot, scaled, zeros }
+import ./least_squares { Problem, Row, dot, scaled, zeros }
 
 // The relative change over which the curvature is measured.
 const nudge = 1e-7
 
 // The relative change that's tried first, down the side of a ridge.
 const stride = 1e-2
+
+// In a step down to a valley's floor, slopes that are this much weaker than a line's are ignored.
+const restraint = 1e-3
 
 // Returns a step that lowers the misfit by more than `margin`, if the curvature shows one.
 pub fn way_down(fit: Fit, margin: F64) -> Row? {
@@ -26,6 +29,48 @@ pub fn way_down(fit: Fit, margin: F64) -> Row? {
   }
 
   none
+}
+
+// Returns a step that lowers the misfit, if the curvature shows one. It costs more than `way_down`,
+// but can go much further along a narrow valley that bends.
+pub fn way_along(fit: Fit) -> Row? {
+  full_step = try newton_step(fit)
+
+  // If so short a step gains nothing, that's down to rounding and not to a bend.
+  if full_step.all(amount => amount.abs() < nudge) {
+    return if (try misfit_after(fit, full_step)) < fit.misfit { full_step } else { none }
+  }
+
+  for fraction in [1.0, 0.3, 0.1, 0.01] {
+    var step = scaled(full_step, fraction)
+    for _ in 0..4 {
+      misfit = misfit_after(fit, step) else break
+      if misfit < fit.misfit { return step }
+      step = toward_floor(fit, step)
+    }
+  }
+
+  none
+}
+
+// A straight step climbs the side of a valley that bends. This adds one that comes back down.
+fn toward_floor(fit: Fit, step: Row) -> Row {
+  (cell, corrections) = moved(fit, step)
+  var problem = Problem.new(fit.unknowns()), steepest = 0.0
+  for equation in fit.pattern.equations(cell, corrections, fit.constraints) {
+    problem.add(equation.slopes, equation.residual)
+    steepest = max(steepest, equation.sensitivity())
+  }
+
+  for i in 0..fit.unknowns() {
+    var tether = zeros
+    tether[i] = restraint * steepest
+    problem.add(tether, 0.0)
+  }
+
+  var total = problem.solve(0.0)
+  for i, amount in step { total[i] += amount }
+  total
 }
 
 // Whether a free length could double without raising the misfit by more than `margin`. With

@@ -124,6 +124,10 @@ fn trial_of(take fit: Fit, proposed: Cell, adjusted: Corrections) -> Trial {
 
 pub fn Trial.is_better(self) -> Bool { @misfit is some(misfit) and misfit < @fit.misfit }
 
+pub fn Trial.finish(take self) -> Fit {
+  if @is_better() { @accept() } else { @revert() }
+}
+
 pub fn Trial.accept(take self) -> Fit {
   proved require @is_better()
   claim result.misfit < old @fit.misfit and identical(result.cell, old @cell)

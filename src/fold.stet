@@ -5,8 +5,10 @@
 
 must only panic explicitly
 
+import ./alignment { Corrections }
 import ./cell { Cell, zero }
 import ./constraints { Constraints }
+import ./curvature
 import ./fit { Fit }
 import ./least_squares { Problem }
 import ./pattern { Equation }
@@ -20,6 +22,27 @@ const fine_tilt = 1e-5
 
 // Within this one, the slopes can be too faint for Marquardt's steps to settle.
 const coarse_tilt = 1e-2
+
+// A fold is usually a few steps away, but hundreds if the lines barely fix an angle anywhere.
+const most_steps = 500
+
+// Returns the place on a fold where the true curvature leads a fit, if that's where it leads. It
+// sends a copy ahead, so that a fit that ends anywhere else takes its own steps to get there.
+pub fn ahead_of(fit: Fit) -> (Cell, Corrections)? {
+  if not may_fold(fit) { return none }
+
+  var scout = fit.restarted_without([]).begin_leap(fit.cell, fit.corrections).finish()
+  for _ in 0..most_steps {
+    step = curvature.way_along(scout) else {
+      return if is_within(fine_tilt, scout) { (scout.cell, scout.corrections) } else { none }
+    }
+
+    (change, adjustment) = scout.spread(step)
+    scout = scout.begin_trial(change, adjustment).finish()
+  }
+
+  none
+}
 
 pub fn is_on(fit: Fit) -> Bool { may_fold(fit) and is_within(fine_tilt, fit) }
 

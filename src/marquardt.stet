@@ -32,7 +32,7 @@ pub fn descend(take unrefined: Fit, max_steps: Size) -> Fit {
 
   if unrefined.unknowns() == 0 { return unrefined }
 
-  var fit = take unrefined, has_leapt = false
+  var fit = take unrefined, has_leapt = false, has_overshot = false
   for taken in 0..max_steps {
     // The prover can find these itself, but only by a long search.
     invariant identical(fit.constraints, old unrefined.constraints)
@@ -66,6 +66,16 @@ pub fn descend(take unrefined: Fit, max_steps: Size) -> Fit {
       }
     }
 
+    // Steps overshoot a fold, and then take a hundred more to close on it, or stick short of its
+    // best point. So a fit looks for one when it first overshoots, and when it's stuck.
+    overshoots = not has_overshot and fit.steps.last()?.outcome == :reverted
+    if overshoots { has_overshot = true }
+    if target is none
+        and (overshoots or is_stuck)
+        and fold.ahead_of(fit) is some((cell, corrections)) {
+      return fit.begin_leap(cell, corrections).finish()
+    }
+
     trial = if target is some((cell, corrections)) {
       fit.begin_leap(cell, corrections)
     } else {
@@ -74,7 +84,7 @@ pub fn descend(take unrefined: Fit, max_steps: Size) -> Fit {
       fit.begin_trial(change, adjustment)
     }
 
-    fit = if trial.is_better() { trial.accept() } else { trial.revert() }
+    fit = trial.finish()
   }
 
   fit

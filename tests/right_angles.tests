@@ -55,6 +55,27 @@ test "h k 0 lines are undetermined just when they need more than the held a" (
   expect (upright.a * refined.cell.beta.to_radians().sin()).is_near(model.cell.a, 1e-6)
 }
 
+test "a fit takes about as few steps to find its lines undetermined as it would to succeed" (
+  seed: Int,
+) {
+  var rng = random.new(seed)
+  (system, held) = each_with_beta_free()
+  lines = with_noise(textured_lines(Cell { ..upright, a: upright.a * 1.001 }), edit rng)
+  start = Cell { ..upright, b: upright.b * 1.02, beta: near_right(edit rng) }
+  hurried = Options { ..keep_all, max_steps: 10 }
+  expect refine(system, start, copper, lines, hurried, held: held) fails :undetermined
+}
+
+test "a fit that runs out of steps beside 90° isn't taken for an undetermined one" {
+  truth = Cell { ..upright, beta: each(90.01, 90.1, 90.3) }
+  (start, lines) = (Cell { ..truth, beta: 91.0 }, textured_lines(truth))
+  unhurried = refine(:monoclinic, start, copper, lines, held: [:a, :c])
+  expect unhurried.cell.beta.is_near(truth.beta, 1e-6)
+
+  hurried = Options { max_steps: each(0..unhurried.steps.size) }
+  expect refine(:monoclinic, start, copper, lines, hurried, held: [:a, :c]) fails :not_converged
+}
+
 test "calculated lines that fit exactly at 90° are undetermined too" {
   (system, held) = each_with_beta_free()
   start = Cell { ..upright, beta: each(88.2, 90.6, 110.0) }
