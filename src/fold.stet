@@ -48,6 +48,13 @@ pub fn is_on(fit: Fit) -> Bool { may_fold(fit) and is_within(fine_tilt, fit) }
 
 pub fn is_near(fit: Fit) -> Bool { may_fold(fit) and is_within(coarse_tilt, fit) }
 
+// Returns the equations just off the fold that a fit is on, where the slopes aren't mere rounding.
+pub fn equations_beside(fit: Fit) -> List<Equation> {
+  claim every equation in result { fit.pattern.has_fitted_line(equation.line) }
+
+  tilted(fit, fine_tilt) else tilted(fit, coarse_tilt) else panic("a fold is found by a tilt")
+}
+
 // Lines that fix the cell with nothing held fix it at every angle.
 fn may_fold(fit: Fit) -> Bool {
   fit.constraints.is_curved()
@@ -69,6 +76,10 @@ fn firmness(fit: Fit, amount: F64) -> F64? {
 
 // Returns the equations with the free angles tilted, or none if that leaves no misfit.
 fn tilted(fit: Fit, amount: F64) -> List<Equation>? {
+  claim if result is some(equations) {
+    every equation in equations { fit.pattern.has_fitted_line(equation.line) }
+  }
+
   constraints = fit.constraints
   cell = constraints.system.tie(constraints.hold(fit.cell + fit.cell * tilt * amount, fit.start))
   if not cell.is_possible() or fit.pattern.misfit(cell, fit.corrections) is none { return none }

@@ -117,10 +117,13 @@ pub fn Linearized.ending(self, fit: Fit) -> Ending {
 // The linear problem that stands for a fit near its present cell.
 pub data Linearized { equations: List<Equation>, problem: Problem }
 
-pub fn linearize(fit: Fit) -> Linearized {
-  equations = fit.pattern.equations(fit.cell, fit.corrections, fit.constraints)
+pub fn Linearized.of(take equations: List<Equation>, fit: Fit) -> Linearized {
   problem = problem_of(equations, fit.unknowns())
   Linearized { equations, problem }
+}
+
+pub fn linearize(fit: Fit) -> Linearized {
+  Linearized.of(fit.pattern.equations(fit.cell, fit.corrections, fit.constraints), fit)
 }
 
 pub fn problem_of(equations: [Equation], unknowns: Unknowns) -> Problem {

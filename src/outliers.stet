@@ -8,8 +8,9 @@ must only panic explicitly
 
 import math { pi }
 import ./fit { Fit }
+import ./fold
 import ./least_squares { Problem, Row, Unknowns, dot, zeros }
-import ./marquardt { Linearized, descend, has_converged, linearize, problem_of }
+import ./marquardt { Ending, Linearized, descend, linearize, problem_of }
 import ./pattern { Equation, Line, Pattern }
 import ./reciprocal { can_determine }
 import ./student
@@ -42,25 +43,27 @@ pub fn find(unrefined: Fit) -> List<Size> {
   claim every i in 1..result.size { result[i - 1] < result[i] }
   claim 3 * result.size <= max(unrefined.spare_lines(), 0)
 
-  var suspects = List<Size>(), outliers = List<Size>(), undecided = List<Size>()
-  var rest = fit_without(unrefined, [], search_steps)
+  var suspects = List<Size>(), undecided = List<Size>()
+  var rest = refit(unrefined, [])
   var survey = survey_of(rest)
+
+  // How many lines had been set aside when the latest one last turned out to disagree.
+  var accused: Size = 0
 
   // Setting aside more than this would leave only lines that happen to agree closely.
   for round in 0..unrefined.spare_lines() / 3 {
-    invariant outliers.size <= suspects.size == round
+    invariant accused <= suspects.size == round
 
     // No line is set aside twice, so none can be listed twice.
     invariant are_fitted_once(suspects, unrefined.pattern)
-    invariant are_fitted_once(outliers, unrefined.pattern)
-    invariant if survey.worst is some(worst) { rest.pattern.has_fitted_line(worst) }
-    invariant fits_only_others(rest.pattern, unrefined.pattern, suspects)
+    invariant if survey.worst is some(worst) { rest.fit.pattern.has_fitted_line(worst) }
+    invariant fits_only_others(rest.fit.pattern, unrefined.pattern, suspects)
 
     worst = survey.worst else break
 
     // Rivals cost a fit each, so they're tried only until a suspect turns out to be innocent.
-    rivals: List<Size> = if outliers.size == round { rivals_in(rest) } else { [] }
-    (suspect, others) = set_aside(worst, rivals, rest, unrefined.pattern)
+    rivals: List<Size> = if accused == round { rivals_in(rest.fit) } else { [] }
+    (suspect, others) = set_aside(worst, rivals, rest.fit, unrefined.pattern)
     suspects.push(suspect)
     rest = others
     next = survey_of(rest)
@@ -68,15 +71,12 @@ pub fn find(unrefined: Fit) -> List<Size> {
     // If only two lines fix a parameter and they disagree, there's no telling which is wrong. Both
     // are kept in the end, but one stays aside till then, or they'd swell the scatter of the rest.
     if next.unchecked > survey.unchecked { undecided.push(suspect) }
-
-    // A good line may have been set aside while a bad one dragged the cell, so all are judged anew.
-    if not those_that_disagree([suspect], unrefined.pattern, rest).is_empty() {
-      outliers = those_that_disagree(suspects, unrefined.pattern, rest)
-    }
-
+    if disagrees(suspect, suspects, unrefined, rest) { accused = suspects.size }
     survey = next
   }
 
+  // A good line may have been set aside while a bad one dragged the cell, so all are judged anew.
+  outliers = those_that_disagree(suspects[..accused], unrefined)
   outliers.filter(position => not undecided.has(position)).sorted()
 }
 
@@ -104,22 +104,34 @@ pub fn fit_without(unrefined: Fit, left_out: [Size], max_steps: Size) -> Fit {
   descend(unrefined.restarted_without(left_out), max_steps)
 }
 
+// One of the search's fits, and how it ended.
+unique type Refit { fit: Fit, linearized: Linearized, ending: Ending }
+
+fn refit(unrefined: Fit, left_out: [Size]) -> Refit {
+  claim fits_only_others(result.fit.pattern, unrefined.pattern, left_out)
+
+  fit = fit_without(unrefined, left_out, search_steps)
+  linearized = linearize(fit)
+  ending = linearized.ending(fit)
+  Refit { fit, linearized, ending }
+}
+
 // Returns the line to set aside from a fit, and the fit without it. That's the worst one by the
 // slopes, unless a rival's removal really does more, and enough to show that it's bad.
-fn set_aside(worst: Size, rivals: [Size], fit: Fit, pattern: Pattern) -> (Size, Fit) {
+fn set_aside(worst: Size, rivals: [Size], fit: Fit, pattern: Pattern) -> (Size, Refit) {
   claim result.0 == worst or rivals.has(result.0)
-  claim fits_only_others(result.1.pattern, fit.pattern, [result.0])
+  claim fits_only_others(result.1.fit.pattern, fit.pattern, [result.0])
 
-  var suspect = worst, rest = fit_without(fit, [worst], search_steps)
+  var suspect = worst, rest = refit(fit, [worst])
   for rival in rivals {
     invariant suspect == worst or rivals.has(suspect)
-    invariant fits_only_others(rest.pattern, fit.pattern, [suspect])
+    invariant fits_only_others(rest.fit.pattern, fit.pattern, [suspect])
 
     if rival == worst { continue }
-    others = fit_without(fit, [rival], search_steps)
-    if rest.misfit - others.misfit > rival_lead * scatter_of(others)
-        and is_significant(fit.misfit - others.misfit, pattern, others)
-        and has_converged(others) {
+    others = refit(fit, [rival])
+    if others.ending is not :unfinished
+        and rest.fit.misfit - others.fit.misfit > rival_lead * scatter_of(others.fit)
+        and is_significant(fit.misfit - others.fit.misfit, pattern, others.fit) {
       suspect = rival
       rest = others
     }
@@ -132,14 +144,20 @@ fn set_aside(worst: Size, rivals: [Size], fit: Fit, pattern: Pattern) -> (Size, 
 // because each is the only one that fixes a parameter.
 type Survey { worst: Size? = none, unchecked: Int = 0 }
 
-fn survey_of(fit: Fit) -> Survey {
-  claim if result.worst is some(worst) { fit.pattern.has_fitted_line(worst) }
+fn survey_of(rest: Refit) -> Survey {
+  claim if result.worst is some(worst) { rest.fit.pattern.has_fitted_line(worst) }
 
-  // A bad line can send the cell off to infinity, and then the starting cell is the better guide.
-  linearized = if has_converged(fit) {
-    linearize(fit)
-  } else {
-    linearize(fit.restarted_without([]))
+  match rest.ending {
+    :minimum => survey_by(rest.linearized, rest.fit)
+    :fold => survey_by(Linearized.of(fold.equations_beside(rest.fit), rest.fit), rest.fit)
+    // A bad line can send the cell off to infinity, and then the starting cell is the better guide.
+    :unfinished => survey_by(linearize(rest.fit.restarted_without([])), rest.fit)
+  }
+}
+
+fn survey_by(linearized: Linearized, fit: Fit) -> Survey {
+  claim if result.worst is some(worst) {
+    linearized.equations.any(equation => equation.line == worst)
   }
 
   step = linearized.problem.solve(0.0)
@@ -166,13 +184,13 @@ fn survey_of(fit: Fit) -> Survey {
 fn rivals_in(fit: Fit) -> List<Size> {
   claim every rival in result { fit.pattern.has_fitted_line(rival) }
 
-  equations = fit.pattern.measured_equations(fit.start, fit.constraints)
-  linearized = Linearized { equations, problem: problem_of(equations, fit.unknowns()) }
+  linearized = Linearized.of(fit.pattern.measured_equations(fit.start, fit.constraints), fit)
   step = linearized.problem.solve(0.0)
-  misfit = equations.sum(equation => (equation.residual - dot(equation.slopes, step)).powi(2))
+  misfit =
+    linearized.equations.sum(equation => (equation.residual - dot(equation.slopes, step)).powi(2))
 
   var rivals = List<Size>()
-  for equation in equations {
+  for equation in linearized.equations {
     drop = drop_of(equation, linearized, step, fit) else continue
     if drop > 0.5 * misfit or linearized.problem.variance(equation.slopes) > doubtful_leverage {
       rivals.push(equation.line)
@@ -203,31 +221,46 @@ fn drop_without(left_out: Equation, equations: [Equation], unknowns: Unknowns) -
 }
 
 // Returns the suspects that lie too far from where the fit of the other lines predicts them.
-fn those_that_disagree(suspects: [Size], pattern: Pattern, rest: Fit) -> List<Size> {
-  proved require are_fitted_once(suspects, pattern)
-  claim are_fitted_once(result, pattern) and result.size <= suspects.size
+fn those_that_disagree(suspects: [Size], unrefined: Fit) -> List<Size> {
+  proved require are_fitted_once(suspects, unrefined.pattern)
+  claim are_fitted_once(result, unrefined.pattern) and result.size <= suspects.size
 
-  linearized = linearize(rest)
-  if linearized.ending(rest) is not :minimum { return [] }
+  if suspects.is_empty() { return [] }
 
-  metric = pattern.metric(rest.cell)
-  shift = pattern.alignment.shift(rest.corrections)
-
+  rest = refit(unrefined, suspects)
   var disagreeing = List<Size>()
   for done, suspect in suspects {
     invariant every position in disagreeing { suspects[..done].has(position) }
 
-    line = pattern.lines[suspect]
-    if metric.two_theta(line) is some(angle)
-        and shift.residual(line.two_theta, angle).abs() <= least_outlier {
-      continue
-    }
-
-    added = deviation(line, rest, linearized.problem).powi(2)
-    if is_significant(added, pattern, rest) { disagreeing.push(suspect) }
+    if disagrees(suspect, suspects, unrefined, rest) { disagreeing.push(suspect) }
   }
 
   disagreeing
+}
+
+// Whether one of the suspects lies too far from where `rest`, the fit without them, predicts it.
+fn disagrees(suspect: Size, suspects: [Size], unrefined: Fit, rest: Refit) -> Bool {
+  proved require suspect < unrefined.pattern.lines.size
+
+  (pattern, fit) = (unrefined.pattern, rest.fit)
+  line = pattern.lines[suspect]
+  miss = if pattern.metric(fit.cell).two_theta(line) is some(angle) {
+    pattern.alignment.shift(fit.corrections).residual(line.two_theta, angle).abs()
+  } else {
+    F64.infinity()
+  }
+
+  if rest.ending is :unfinished or miss <= least_outlier { return false }
+  if rest.ending is :minimum {
+    return is_significant(deviation(line, fit, rest.linearized.problem).powi(2), pattern, fit)
+  }
+
+  // At a fold, slopes can't say what the line would add to the misfit, so it's fitted. It can add
+  // no more than it would if nothing moved, and that's usually enough to clear it.
+  if not is_significant(line.weight * miss * miss, pattern, fit) { return false }
+  joined = fit_without(unrefined, suspects.filter(other => other != suspect), search_steps)
+  added = joined.misfit - fit.misfit
+  added > line.weight * least_outlier * least_outlier and is_significant(added, pattern, fit)
 }
 
 // Whether one of the pattern's lines, in adding this much to the misfit of the rest, adds more than

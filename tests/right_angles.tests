@@ -119,3 +119,20 @@ test "a misread line is judged against the others' best fit, even if that's at 9
 
   expect refined.outliers == model.outliers and model.cell.a < upright.a
 }
+
+test "a good line that fixes β is kept, though the others fit best at 90°" (seed: Int) {
+  var rng = random.new(seed)
+  start = Cell { ..upright, beta: near_right(edit rng) }
+  textured = with_noise(textured_lines(Cell { ..upright, a: upright.a * 1.001 }), edit rng)
+  others = refine(:orthorhombic, upright, copper, textured, keep_all, held: [:a, :c]).cell
+
+  // They miss it by up to 0.6°, but the tilt that it asks for hardly moves them.
+  lines = textured + [exact_line(Cell { ..others, beta: 89.0 + 2.0 * rng.float() }, 4, 0, 4)]
+  expect not refine(:monoclinic, start, copper, lines, held: [:a, :c]).outliers.has(textured.size)
+}
+
+test "a calculated line that fixes β at 90° isn't rejected for the others' rounding" {
+  lines = textured_lines(upright) + [exact_line(upright, each(1, 2), each(0, 1), each(-1, 1, 2))]
+  start = Cell { ..upright, beta: each(88.5, 89.1, 90.6, 91.7) }
+  expect refine(:monoclinic, start, copper, lines, held: [:a, :c]).outliers.is_empty()
+}
