@@ -369,3 +369,15 @@ test "the textured pattern fixes β if a is held a little longer" {
   expect reads(refined.cell.beta, "93.249") and reads(refined.errors?.beta, "0.205")
   expect refined.outliers.is_empty()
 }
+
+test "a misread 1 0 1 is rejected, though the textured lines fit best only just off 90°" {
+  start = Cell { ..textured_cell, a: 5.80067 }
+  good = textured(32.727)
+  without = refine(:monoclinic, start, wavelength, good, held: [:a, :c])
+  expect without.cell.beta.is_near(90.1, 0.1)
+
+  // It should be at 19.76.
+  lines = good + lines_of([(1, 0, 1, 21.26)])
+  refined = refine(:monoclinic, start, wavelength, lines, held: [:a, :c])
+  expect refined.outliers == [10] and refined.cell == without.cell
+}
