@@ -136,3 +136,18 @@ test "a calculated line that fixes β at 90° isn't rejected for the others' rou
   start = Cell { ..upright, beta: each(88.5, 89.1, 90.6, 91.7) }
   expect refine(:monoclinic, start, copper, lines, held: [:a, :c]).outliers.is_empty()
 }
+
+test "a line that needs a tilt which the others rule out is rejected, however near 90° they fit" (
+  seed: Int,
+) {
+  var rng = random.new(seed)
+  (system, held) = each_with_beta_free()
+  textured = with_noise(textured_lines(upright), edit rng)
+  model = refine(:orthorhombic, upright, copper, textured, keep_all, held: [:c]).cell
+
+  // With this a, they fit best from 0.01° to 1° off 90°. A tilt of 10° moves them by degrees.
+  best = 90.0 + F64(0.01).pow(rng.float())
+  start = Cell { ..model, a: model.a / best.to_radians().sin(), beta: 91.5 }
+  bad = exact_line(Cell { ..start, beta: [80.0, 100.0][rng.below(2)] }, 1, rng.below(3), 1)
+  expect refine(system, start, copper, textured + [bad], held: held).outliers.has(textured.size)
+}
