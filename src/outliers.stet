@@ -33,6 +33,10 @@ const doubtful_leverage = 0.9
 // Anything less is a tie that chance could turn either way.
 const rival_lead = 4.0
 
+// A line that the slopes have cleared is still rejected if it really adds this many times the
+// misfit that would be significant. With no allowance, two trials would lose more good lines.
+const second_trial_allowance = 4.0
+
 // A bad line can keep a fit crawling for thousands of steps, so after this many the search takes it
 // for one with no best cell. If this were the caller's limit, that would change the outliers.
 const search_steps = 500
@@ -251,16 +255,20 @@ fn disagrees(suspect: Size, suspects: [Size], unrefined: Fit, rest: Refit) -> Bo
   }
 
   if rest.ending is :unfinished or miss <= least_outlier { return false }
-  if rest.ending is :minimum {
-    return is_significant(deviation(line, fit, rest.linearized.problem).powi(2), pattern, fit)
+  if rest.ending is :minimum
+      and is_significant(deviation(line, fit, rest.linearized.problem).powi(2), pattern, fit) {
+    return true
   }
 
-  // At a fold, slopes can't say what the line would add to the misfit, so it's fitted. It can add
-  // no more than it would if nothing moved, and that's usually enough to clear it.
-  if not is_significant(line.weight * miss * miss, pattern, fit) { return false }
+  // The slopes say nothing on a fold, and can clear any line near one, so the line is fitted to see
+  // what it really adds. That's no more than if nothing moved, which usually settles it sooner.
+  allowance = if rest.ending is :fold { 1.0 } else { second_trial_allowance }
+  if not is_significant(line.weight * miss * miss / allowance, pattern, fit) { return false }
+
   joined = fit_without(unrefined, suspects.filter(other => other != suspect), search_steps)
   added = joined.misfit - fit.misfit
-  added > line.weight * least_outlier * least_outlier and is_significant(added, pattern, fit)
+  added > line.weight * least_outlier * least_outlier
+    and is_significant(added / allowance, pattern, fit)
 }
 
 // Whether one of the pattern's lines, in adding this much to the misfit of the rest, adds more than
