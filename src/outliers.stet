@@ -110,6 +110,7 @@ pub fn fit_without(unrefined: Fit, left_out: [Size], max_steps: Size) -> Fit {
 
 // One of the search's fits, and how it ended.
 unique type Refit { fit: Fit, linearized: Linearized, ending: Ending }
+  claim every equation in @linearized.equations { @fit.pattern.has_fitted_line(equation.line) }
 
 fn refit(unrefined: Fit, left_out: [Size]) -> Refit {
   claim fits_only_others(result.fit.pattern, unrefined.pattern, left_out)
@@ -160,9 +161,11 @@ fn survey_of(rest: Refit) -> Survey {
 }
 
 fn survey_by(linearized: Linearized, fit: Fit) -> Survey {
-  claim if result.worst is some(worst) {
-    linearized.equations.any(equation => equation.line == worst)
+  proved require every equation in linearized.equations {
+    fit.pattern.has_fitted_line(equation.line)
   }
+
+  claim if result.worst is some(worst) { fit.pattern.has_fitted_line(worst) }
 
   step = linearized.problem.solve(0.0)
 
