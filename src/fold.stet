@@ -10,7 +10,7 @@ import ./cell { Cell, zero }
 import ./constraints { Constraints }
 import ./curvature
 import ./fit { Fit }
-import ./least_squares { Problem }
+import ./least_squares { Problem, dot, scaled }
 import ./pattern { Equation }
 import ./reciprocal { can_determine }
 
@@ -25,6 +25,16 @@ const coarse_tilt = 1e-2
 
 // A fold is usually a few steps away, but hundreds if the lines barely fix an angle anywhere.
 const most_steps = 500
+
+// Whether the next step sets off toward a fold, since the lines fix the cell less firmly that way.
+// `problem` is the fit's, linearized.
+pub fn is_approached(fit: Fit, problem: Problem) -> Bool {
+  if not may_fold(fit) { return false }
+
+  step = problem.solve(fit.damping)
+  (change, _) = fit.spread(scaled(step, 0.1 * fine_tilt / dot(step, step).sqrt()))
+  firmness(fit, change) is some(there) and there < problem.log_determinant()
+}
 
 // Returns the place on a fold where the true curvature leads a fit, if that's where it leads. It
 // sends a copy ahead, so that a fit that ends anywhere else takes its own steps to get there.
@@ -52,7 +62,9 @@ pub fn is_near(fit: Fit) -> Bool { may_fold(fit) and is_within(coarse_tilt, fit)
 pub fn equations_beside(fit: Fit) -> List<Equation> {
   claim every equation in result { fit.pattern.has_fitted_line(equation.line) }
 
-  tilted(fit, fine_tilt) else tilted(fit, coarse_tilt) else panic("a fold is found by a tilt")
+  equations_after(fit, tilt * fine_tilt)
+    else equations_after(fit, tilt * coarse_tilt)
+    else panic("a fold is found by a tilt")
 }
 
 // Lines that fix the cell with nothing held fix it at every angle.
@@ -64,24 +76,26 @@ fn may_fold(fit: Fit) -> Bool {
 // Whether a tilt either way would make the lines fix the cell over twice as firmly. Lines that fix
 // it weakly at every angle don't pass for a fold, as they would by a limit on the slopes.
 fn is_within(amount: F64, fit: Fit) -> Bool {
-  here = firmness(fit, 0.0) else panic("a fit's own cell has a misfit")
-  [amount, -amount].all(side => firmness(fit, side) is some(there) and there > here + F64(2).ln())
+  here = firmness(fit, zero) else panic("a fit's own cell has a misfit")
+  [amount, -amount].all(
+    side => firmness(fit, tilt * side) is some(there) and there > here + F64(2).ln()
+  )
 }
 
-fn firmness(fit: Fit, amount: F64) -> F64? {
+fn firmness(fit: Fit, change: Cell) -> F64? {
   var problem = Problem.new(fit.unknowns())
-  for equation in try tilted(fit, amount) { problem.add(equation.slopes, 0.0) }
+  for equation in try equations_after(fit, change) { problem.add(equation.slopes, 0.0) }
   problem.log_determinant()
 }
 
-// Returns the equations with the free angles tilted, or none if that leaves no misfit.
-fn tilted(fit: Fit, amount: F64) -> List<Equation>? {
+// Returns the equations after a relative change in what's free, or none if that leaves no misfit.
+fn equations_after(fit: Fit, change: Cell) -> List<Equation>? {
   claim if result is some(equations) {
     every equation in equations { fit.pattern.has_fitted_line(equation.line) }
   }
 
   constraints = fit.constraints
-  cell = constraints.system.tie(constraints.hold(fit.cell + fit.cell * tilt * amount, fit.start))
+  cell = constraints.system.tie(constraints.hold(fit.cell + fit.cell * change, fit.start))
   if not cell.is_possible() or fit.pattern.misfit(cell, fit.corrections) is none { return none }
   fit.pattern.equations(cell, fit.corrections, constraints)
 }

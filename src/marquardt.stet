@@ -32,7 +32,7 @@ pub fn descend(take unrefined: Fit, max_steps: Size) -> Fit {
 
   if unrefined.unknowns() == 0 { return unrefined }
 
-  var fit = take unrefined, has_leapt = false, has_overshot = false
+  var fit = take unrefined, has_leapt = false, has_scouted = false
   for taken in 0..max_steps {
     // The prover can find these itself, but only by a long search.
     invariant identical(fit.constraints, old unrefined.constraints)
@@ -67,13 +67,14 @@ pub fn descend(take unrefined: Fit, max_steps: Size) -> Fit {
     }
 
     // Steps overshoot a fold, and then take a hundred more to close on it, or stick short of its
-    // best point. So a fit looks for one when it first overshoots, and when it's stuck.
-    overshoots = not has_overshot and fit.steps.last()?.outcome == :reverted
-    if overshoots { has_overshot = true }
-    if target is none
-        and (overshoots or is_stuck)
-        and fold.ahead_of(fit) is some((cell, corrections)) {
-      return fit.begin_leap(cell, corrections).finish()
+    // best point. So a fit looks ahead when it first overshoots toward one, and when it's stuck.
+    should_scout =
+      is_stuck or not has_scouted and has_just_overshot(fit) and fold.is_approached(fit, problem)
+    if should_scout and target is none {
+      has_scouted = true
+      if fold.ahead_of(fit) is some((cell, corrections)) {
+        return fit.begin_leap(cell, corrections).finish()
+      }
     }
 
     trial = if target is some((cell, corrections)) {
@@ -88,6 +89,11 @@ pub fn descend(take unrefined: Fit, max_steps: Size) -> Fit {
   }
 
   fit
+}
+
+// Whether the last step was reverted, and the one before it wasn't.
+fn has_just_overshot(fit: Fit) -> Bool {
+  fit.steps.last()?.outcome == :reverted and fit.steps.get(fit.steps.size - 2)?.outcome != :reverted
 }
 
 pub fn has_converged(fit: Fit) -> Bool { linearize(fit).ending(fit) is :minimum }
