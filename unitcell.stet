@@ -219,7 +219,7 @@ pub fn refine(
 
   outliers: List<Size> = if options.reject_outliers { screening.find(unrefined) } else { [] }
 
-  fit = screening.fit_without(unrefined, outliers, options.max_steps)
+  fit = marquardt.descend(unrefined.restarted_without(outliers), options.max_steps)
   linearized = marquardt.linearize(fit)
   match linearized.ending(fit) {
     :minimum => {}

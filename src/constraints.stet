@@ -34,6 +34,11 @@ pub fn Constraints.held_directions(self) -> List<Cell> {
   @system.directions().filter(direction => @forbids(direction))
 }
 
+// How many of the free parameters are angles.
+pub fn Constraints.free_angles(self) -> Size {
+  @directions().count(direction => direction.alpha + direction.beta + direction.gamma > 0.0)
+}
+
 // Whether the held parameters may keep the reciprocal metric to a curved surface. If the system
 // fixes the angles, to hold a length is just to hold its coefficients in the metric. If not, each
 // parameter depends on several of them, and not linearly.

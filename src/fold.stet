@@ -1,4 +1,4 @@
-// Tells when a fit is on a fold: an angle at which the lines turn back, and so don't fix it.
+// Finds where a fit meets a fold: an angle at which the lines turn back, and so don't fix it.
 //
 // With a held, h k 0 lines measure a sin β, which is greatest at β = 90°. Lines that would need
 // more than that fit best right there, where β has no slope and so no error could be given.

@@ -21,8 +21,14 @@ const most_damping = 1e30
 // thousands more.
 const steps_before_leap = 50
 
+// A fit that's still going after this many may be crawling toward a fold.
+const steps_before_scout = 400
+
 // Takes trial steps until the fit has converged, can go no further, or has taken `max_steps`.
-pub fn descend(take unrefined: Fit, max_steps: Size) -> Fit {
+//
+// With several angles free, a fold can lie on the way to a better fit. So then a fit only goes
+// straight to one if it `is_hurried`, as the many that look for outliers are.
+pub fn descend(take unrefined: Fit, max_steps: Size, is_hurried: Bool = false) -> Fit {
   claim terminates
   claim identical(result.constraints, old unrefined.constraints)
     and identical(result.start, old unrefined.start)
@@ -32,7 +38,8 @@ pub fn descend(take unrefined: Fit, max_steps: Size) -> Fit {
 
   if unrefined.unknowns() == 0 { return unrefined }
 
-  var fit = take unrefined, has_leapt = false, has_scouted = false
+  var may_scout_early = is_hurried or unrefined.constraints.free_angles() == 1
+  var fit = take unrefined, has_leapt = false
   for taken in 0..max_steps {
     // The prover can find these itself, but only by a long search.
     invariant identical(fit.constraints, old unrefined.constraints)
@@ -67,11 +74,12 @@ pub fn descend(take unrefined: Fit, max_steps: Size) -> Fit {
     }
 
     // Steps overshoot a fold, and then take a hundred more to close on it, or stick short of its
-    // best point. So a fit looks ahead when it first overshoots toward one, and when it's stuck.
-    should_scout =
-      is_stuck or not has_scouted and has_just_overshot(fit) and fold.is_approached(fit, problem)
+    // best point. So a fit looks ahead when it first overshoots toward one, and as a last resort.
+    should_scout = is_stuck
+      or taken == steps_before_scout
+      or may_scout_early and has_just_overshot(fit) and fold.is_approached(fit, problem)
     if should_scout and target is none {
-      has_scouted = true
+      may_scout_early = false
       if fold.ahead_of(fit) is some((cell, corrections)) {
         return fit.begin_leap(cell, corrections).finish()
       }

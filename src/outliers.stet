@@ -101,21 +101,15 @@ spec fn fits_only_others(part: Pattern, whole: Pattern, left_out: [Size]) -> Boo
   }
 }
 
-// Refines afresh from the starting cell, as if the lines at these positions had no weight.
-pub fn fit_without(unrefined: Fit, left_out: [Size], max_steps: Size) -> Fit {
-  claim fits_only_others(result.pattern, unrefined.pattern, left_out)
-
-  descend(unrefined.restarted_without(left_out), max_steps)
-}
-
 // One of the search's fits, and how it ended.
 unique type Refit { fit: Fit, linearized: Linearized, ending: Ending }
   claim every equation in @linearized.equations { @fit.pattern.has_fitted_line(equation.line) }
 
+// Refines afresh from the starting cell, as if the lines at these positions had no weight.
 fn refit(unrefined: Fit, left_out: [Size]) -> Refit {
   claim fits_only_others(result.fit.pattern, unrefined.pattern, left_out)
 
-  fit = fit_without(unrefined, left_out, search_steps)
+  fit = descend(unrefined.restarted_without(left_out), search_steps, is_hurried: true)
   linearized = linearize(fit)
   ending = linearized.ending(fit)
   Refit { fit, linearized, ending }
@@ -268,8 +262,8 @@ fn disagrees(suspect: Size, suspects: [Size], unrefined: Fit, rest: Refit) -> Bo
   allowance = if rest.ending is :fold { 1.0 } else { second_trial_allowance }
   if not is_significant(line.weight * miss * miss / allowance, pattern, fit) { return false }
 
-  joined = fit_without(unrefined, suspects.filter(other => other != suspect), search_steps)
-  added = joined.misfit - fit.misfit
+  joined = refit(unrefined, suspects.filter(other => other != suspect))
+  added = joined.fit.misfit - fit.misfit
   added > line.weight * least_outlier * least_outlier
     and is_significant(added / allowance, pattern, fit)
 }

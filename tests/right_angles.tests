@@ -151,3 +151,22 @@ test "a line that needs a tilt which the others rule out is rejected, however ne
   bad = exact_line(Cell { ..start, beta: [80.0, 100.0][rng.below(2)] }, 1, rng.below(3), 1)
   expect refine(system, start, copper, textured + [bad], held: held).outliers.has(textured.size)
 }
+
+test "with several angles free, a fold that the fit passes doesn't keep it from a better cell" {
+  start = Cell { a: 8.7903, b: 11.5529, c: 6.1088, alpha: 89.9644, beta: 91.6096, gamma: 89.623 }
+  lines = [
+    Line { h: 0, k: 1, l: 0, two_theta: 7.6216 },
+    Line { h: 1, k: 1, l: 0, two_theta: 12.7547 },
+    Line { h: 1, k: -1, l: 0, two_theta: 12.8359 },
+    Line { h: 0, k: 2, l: 0, two_theta: 15.3407 },
+    Line { h: 1, k: 2, l: 0, two_theta: 18.4621 },
+    Line { h: 2, k: 0, l: 0, two_theta: 20.5790 },
+    Line { h: 2, k: 1, l: 0, two_theta: 21.9538 },
+    Line { h: 0, k: -1, l: 2, two_theta: 30.4001 },
+    Line { h: 1, k: 3, l: 0, two_theta: 25.2789 },
+  ]
+
+  // No small change improves a fit on the fold at β = 89.94° either, but its misfit is 0.00187.
+  refined = refine(:triclinic, start, copper, lines, held: [:b, :c])
+  expect refined.outliers.is_empty() and refined.misfit < 0.0018
+}
