@@ -1,14 +1,14 @@
 # Notes
 
 ## Open questions about the spec
-- What's a well-spread pattern, when a parameter is held? I took it to mean that no one line carries nearly all the weight. In a rhombohedral, monoclinic or triclinic cell, a line that's 1e7 times as heavy as the rest can lead to a fit that's only a local best, even from 2% out (about 1 draw in 400), or to `:not_converged` if the held values disagree with it. Neither was seen at 1e4, where a best cell existed.
+None.
 
 ## Rules that must always hold
 1. Every trial step is accepted or reverted before the next begins, and a reverted step leaves my cell and my corrections exactly as they were.
 2. My crystal system's ties hold exactly after every step, such as a = b and γ = 120° in a hexagonal cell.
 3. The misfit never rises from one accepted step to the next.
 4. A line whose three indices are all zero is refused.
-5. The cell that I get is the best fit to the lines that were kept, and the misfit, errors and residuals are that cell's. If there's no such cell, I'm told so. It may only be a fit that no small change improves if I refine a correction or hold a parameter from a wild start, or if a line is kept that the corrections take below 0° or past 180°.
+5. The cell that I get is the best fit to the lines that were kept, and the misfit, errors and residuals are that cell's. If there's no such cell, I'm told so. It may only be a fit that no small change improves if I refine a correction or hold a parameter from a wild start, if I hold a parameter of a rhombohedral, monoclinic or triclinic cell and my pattern isn't well spread, or if a line is kept that the corrections take below 0° or past 180°.
 6. No line is left out without my being told.
 7. A correction that I hold never moves.
 8. Adding the same amount to every angle and to the given offset changes only the offset, but for rounding: not the cell, the errors or the outliers.
@@ -37,6 +37,7 @@ Rules 9 and 11 give way only where the old answer broke rule 12.
 - A best fit within about 0.0003° of such an angle counts as at it. So does one within about 0.3° where the lines' slopes are too faint for the steps to settle. Lines that barely fix an angle at any value may run out of steps first, and then the call says `:not_converged`.
 - With no free parameter, a call takes no step, and still gives the misfit, residuals and outliers. With no fitted line, it fails as `:undetermined`.
 - A well-spread pattern reaches its best fit from a cell 2% out and corrections of 0, when each truly shifts it by up to 0.5°. That goes for the best fit around any held parameters too.
+- With a parameter held in a rhombohedral, monoclinic or triclinic cell, a pattern isn't well spread if its lines wouldn't fix the cell with nothing held, or if one line carries nearly all the weight.
 - Every call gives the cell's volume. It and the corrections have errors just when the cell does, and a correction that isn't refined has an error of 0. A volume that's too large for an F64 is infinite.
 - One bad line fails the whole call, even if its weight is 0. But a line of weight 0 may be out of reach.
 - A line's 2θ is at least 1e-20°, and less than 180°. Its weight is 0, or from 1e-100 to 1e100. That's so that the misfit can neither overflow nor vanish.

@@ -93,7 +93,14 @@ Holding a parameter holds those that are tied to it, so `[:a]` holds all of a cu
 
 All six may be held. If no correction is refined either, the call takes no step, and still gives the misfit, residuals and outliers. It needs at least one line with a weight.
 
-A well-spread pattern reaches its best fit around the held parameters from 2% out. **From a wilder start, with a parameter held, you may only get a fit that no small change improves.** In a rhombohedral, monoclinic or triclinic cell, the same goes for a pattern that isn't well spread, such as one in which a single line outweighs all the rest many thousands of times. There the lines may also fit two cells equally well, as h k 0 lines do for β and 180° − β, and you get one of them. Held values that are far from the truth can leave no best cell, and the call then fails with `:not_converged`.
+A well-spread pattern reaches its best fit around the held parameters from 2% out. **From a wilder start, with a parameter held, you may only get a fit that no small change improves.** Held values that are far from the truth can leave no best cell, and the call then fails with `:not_converged`.
+
+### Lines that need a held parameter to fix the cell
+In a rhombohedral, monoclinic or triclinic cell, lines that wouldn't fix the cell with nothing held aren't well spread. **With such lines you may only get a fit that no small change improves, even from a close start, and the errors don't cover the other cell.** One triclinic pattern gives α = 90.93 ± 0.51, though α = 88.80 has about a third of the misfit. Nor can such lines settle which cell is right: the one that fits best may not be the true one, and h k 0 lines fit β and 180° − β equally well.
+
+To tell whether your lines are like that, make the same call with nothing held. If they are, it fails with `:undetermined`. Then add lines of the kinds that are missing until it succeeds, as one 0 1 1 line does for that pattern, or hold the doubtful angle at a value that you know. If you can do neither, refine from several starts, with each free angle on both sides of 90°, and treat every cell that fits as possible.
+
+With a parameter held in such a cell, a pattern in which one line carries nearly all the weight isn't well spread either, and has the same limit.
 
 ### Measuring the offset with a standard
 Start from the standard's certified cell, hold all of it, and refine the offset.
