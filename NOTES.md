@@ -22,6 +22,7 @@ Rules 9 and 11 give way only where the old answer broke rule 12.
 
 ## Other rules
 - There's one wavelength for the whole pattern, and a line's angle is 2θ, in degrees.
+- Each line counts as its own reading, even if another has the same angle.
 - An outlier is a line that disagrees with the rest by more than their scatter can explain, at a level of 1% for the whole pattern. It's judged by a fit of the others with the same parameters held, and the same corrections held or refined. That goes even where the others fit best at an angle that they don't fix, so a call that rejects the line then says `:undetermined`.
 - How far a line disagrees is judged by the slopes of the others' fit, unless that's at an angle that they don't fix. Then it's judged by how much it really adds to their misfit. Their fit plainly misses a line if Student's t, worked out that way, is over twice its limit, and then the line is an outlier whatever the slopes say.
 - The search for outliers sets lines aside one at a time. It needn't resist several bad lines that agree, or be fast for thousands of lines.

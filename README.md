@@ -26,6 +26,8 @@ That prints `a = 4.914, c = 5.404`. demo/main.stet is a longer program, with a m
 ## What goes in
 `refine(system, start, wavelength, lines, options, alignment, held)` takes angles in degrees, and lengths in the wavelength's unit. A line's weight is usually 1/σ² of its 2θ, and only the weights' ratios matter. It's 1 by default, and 0 leaves a line out of the fit. The starting cell has to have its system's ties already.
 
+**List each peak once, or give its other indices a weight of 0.** The input can't show whether two lines are one reading, so each counts as its own. A peak that's listed twice, as silicon's 5 1 1 and 3 3 3 might be, makes the errors too small and good lines look like outliers. With four of its peaks listed twice, a good quartz pattern loses a line 7% of the time, against 1.3%.
+
 | System | Ties |
 |-|-|
 | `:cubic` | a = b = c, and all angles are 90° |

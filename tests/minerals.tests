@@ -425,3 +425,16 @@ test "one more line settles which triclinic cell is right" {
   expect reads(refined.cell.gamma, "91.970") and reads(refined.errors?.gamma, "0.010")
   expect reads(refined.misfit * 1e5, "7.6934") and refined.outliers.is_empty()
 }
+
+test "a peak that's listed twice counts as two readings, unless one has a weight of 0" {
+  once = refine_silicon_with_both(longer_silicon)
+  expect reads(once.cell.a, "5.43112") and reads(once.errors?.a, "0.00157")
+
+  again = Line { h: 3, k: 3, l: 3, two_theta: 95.030 }
+  unweighted = refine_silicon_with_both(longer_silicon + [Line { ..again, weight: 0.0 }])
+  expect unweighted.cell == once.cell and unweighted.errors == once.errors
+
+  twice = refine_silicon_with_both(longer_silicon + [again])
+  expect reads(twice.cell.a, "5.43160") and reads(twice.errors?.a, "0.00141")
+  expect once.outliers.is_empty() and unweighted.outliers.is_empty() and twice.outliers.is_empty()
+}
