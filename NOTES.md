@@ -18,7 +18,7 @@ None.
 12. If a line may be rejected, and the others are good and enough to check one another, a line that their fit plainly misses is never kept, whatever I hold or refine.
 13. When just that line is rejected, I get the answer that a weight of 0 on it would give.
 
-Rules 9 and 11 give way only where the old answer broke rule 12.
+Rules 9 and 11 give way only where the old answer kept a line that the others plainly miss.
 
 ## Other rules
 - There's one wavelength for the whole pattern, and a line's angle is 2θ, in degrees.

@@ -104,6 +104,8 @@ To tell whether your lines are like that, make the same call with nothing held. 
 
 With a parameter held in such a cell, a pattern in which one line carries nearly all the weight isn't well spread either, and has the same limit.
 
+Such lines can also fit best at an angle where they don't fix it. With a and c held, h k 0 lines measure a sin β, and if they need more than the held a, they fit best at β = 90°. The call then fails with `:undetermined`. **Hold that angle as well,** as by starting from β = 90° with `held: [:a, :c, :beta]`.
+
 ### Measuring the offset with a standard
 Start from the standard's certified cell, hold all of it, and refine the offset.
 
@@ -149,18 +151,22 @@ That prints `z = 0.0805 ± 0.0007`. Then refine your own specimen with `Alignmen
 Otherwise it fails with a `unitcell.Failure`, which prints as a sentence:
 - `:zero_indices(i)`, `:bad_angle(i)` or `:bad_weight(i)` for a bad line, and `:out_of_reach(i)` for one that can't diffract in the starting cell.
 - `:bad_wavelength`, `:impossible_cell` or `:broken_ties`.
-- `:undetermined` if the lines don't fix every free parameter, as when they're all h k 0 and c isn't held, or when they share one Bragg angle and a correction is refined.
+- `:undetermined` if the lines don't fix every free parameter, as when they're all h k 0 and c isn't held, or when they share one Bragg angle and a correction is refined. So it is if the kept lines [fit best at an angle where they don't fix it](#lines-that-need-a-held-parameter-to-fix-the-cell).
 - `:not_converged` if no cell fits best, as when the lines would need an infinite length, or if the fit ran out of steps. Rounding can also hide a best cell that exists, if the weights differ by a factor of about 1e8 or more, or if a heavy, misindexed line that's kept makes that cell all but flat.
 
 ## Outliers
 A line is rejected if it lies too far from where a fit of the others predicts it, with the same parameters held and the same corrections held or refined, by Student's t. One or two good patterns in a hundred lose a line by chance, and now and then several. At most one line is rejected for every three beyond the number of free parameters.
 
-Bad lines can be missed, so look at the residuals too:
+If a line may be rejected, and the others are good and enough to check one another, a line that their fit plainly misses is rejected, whatever you hold or refine. You then get the answer that a weight of 0 on it would give. That holds even if the others fit best at an angle where they don't fix it, so the call then fails with `:undetermined`.
+
+Bad lines can still be missed, so look at the residuals too:
 - If more are bad than may be rejected, they can all be missed. With just that many, in a pattern of 7 to 21 lines, some are missed up to one time in ten.
 - Bad lines that agree with one another, and together outweigh the rest, can be kept, even in place of a good one.
 - If only two lines fix a parameter and they disagree, both are kept. If one is so far out that no cell could explain it, other bad lines can be missed too.
+- If the rest would fit about as well without some other line, that one may be rejected in place of the bad one.
+- No line is rejected on the word of a fit that doesn't converge. And from a wild start, with a parameter held or a correction refined, the search can be misled as the fit can.
 
-The search takes time in proportion to the square of the number of lines: about 10 ms for 100 triclinic lines, a second for 1,000 and over a minute for 10,000. With `reject_outliers: false`, 10,000 take about 20 ms. Holding a parameter of a rhombohedral, monoclinic or triclinic cell can double those times.
+The search takes time in proportion to the square of the number of lines: about 10 ms for 100 triclinic lines, a second for 1,000 and over a minute for 10,000. With `reject_outliers: false`, 10,000 take about 20 ms. Holding a parameter of a rhombohedral, monoclinic or triclinic cell can double those times. Lines that fit best at an angle where they don't fix it take about twice as long to fail as others do to succeed, or with several angles free, as long as some hundreds of steps more.
 
 ## What's proved
 The steps:
@@ -200,6 +206,8 @@ The proofs stop short of the arithmetic. They take the formulas for angles, corr
 - Adding the same amount to every angle and to the given offset changes only the offset.
 - The errors match textbook cases, and the spread of simulated refinements. That includes the corrections' and the volume's, and those of a cell that's partly held.
 - A program that was written before there were corrections still compiles, unless it has a pattern that names every field of a `Refinement` or a `Step`. That needs a `..` now.
+- A lone bad line that the others plainly miss is rejected, even in a short pattern whose fit it drags far, and the answer is then the one for a weight of 0.
+- Lines that fit best at an angle where they don't fix it fail with `:undetermined`, and a bad line is still judged against them.
 - Which lines are rejected, including the level of the t test, that a good line which was set aside is judged anew, and that a very heavy line or one near 180° is judged like any other.
 - A lower `max_steps` gives the same answer or fails.
 - The damping's schedule and limits, that other bad input is refused, and when a call fails with `:undetermined` or `:not_converged`.
