@@ -102,9 +102,9 @@ In a rhombohedral, monoclinic or triclinic cell, lines that wouldn't fix the cel
 
 To tell whether your lines are like that, make the same call with nothing held. If they are, it fails with `:undetermined`. Then add lines of the kinds that are missing until it succeeds, as one 0 1 1 line does for that pattern, or hold the doubtful angle at a value that you know. If you can do neither, refine from several starts, with each free angle on both sides of 90°, and treat every cell that fits as possible.
 
-With a parameter held in such a cell, a pattern in which one line carries nearly all the weight isn't well spread either, and has the same limit.
-
 Such lines can also fit best at an angle where they don't fix it. With a and c held, h k 0 lines measure a sin β, and if they need more than the held a, they fit best at β = 90°. The call then fails with `:undetermined`. **Hold that angle as well,** as by starting from β = 90° with `held: [:a, :c, :beta]`.
+
+With a parameter held in a rhombohedral, monoclinic or triclinic cell, a pattern in which one line carries nearly all the weight isn't well spread either, and may likewise give only a fit that no small change improves.
 
 ### Measuring the offset with a standard
 Start from the standard's certified cell, hold all of it, and refine the offset.
@@ -157,7 +157,7 @@ Otherwise it fails with a `unitcell.Failure`, which prints as a sentence:
 ## Outliers
 A line is rejected if it lies too far from where a fit of the others predicts it, with the same parameters held and the same corrections held or refined, by Student's t. One or two good patterns in a hundred lose a line by chance, and now and then several. At most one line is rejected for every three beyond the number of free parameters.
 
-If a line may be rejected, and the others are good and enough to check one another, a line that their fit plainly misses is rejected, whatever you hold or refine. You then get the answer that a weight of 0 on it would give. That holds even if the others fit best at an angle where they don't fix it, so the call then fails with `:undetermined`.
+If a line may be rejected, and the others are good and enough to check one another, a line that their fit plainly misses is rejected, whatever you hold or refine. When just that line is rejected, you get the answer that a weight of 0 on it would give. So if the others fit best at an angle where they don't fix it, the call fails with `:undetermined`.
 
 Bad lines can still be missed, so look at the residuals too:
 - If more are bad than may be rejected, they can all be missed. With just that many, in a pattern of 7 to 21 lines, some are missed up to one time in ten.
@@ -166,7 +166,7 @@ Bad lines can still be missed, so look at the residuals too:
 - If the rest would fit about as well without some other line, that one may be rejected in place of the bad one.
 - No line is rejected on the word of a fit that doesn't converge. And from a wild start, with a parameter held or a correction refined, the search can be misled as the fit can.
 
-The search takes time in proportion to the square of the number of lines: about 10 ms for 100 triclinic lines, a second for 1,000 and over a minute for 10,000. With `reject_outliers: false`, 10,000 take about 20 ms. Holding a parameter of a rhombohedral, monoclinic or triclinic cell can double those times. Lines that fit best at an angle where they don't fix it take about twice as long to fail as others do to succeed, or with several angles free, as long as some hundreds of steps more.
+The search takes time in proportion to the square of the number of lines: about 10 ms for 100 triclinic lines, a second for 1,000 and over a minute for 10,000. With `reject_outliers: false`, 10,000 take about 20 ms. Holding a parameter of a rhombohedral, monoclinic or triclinic cell can double those times. Lines that fit best at an angle where they don't fix it take about twice as long to fail as others do to succeed. With several angles free, add up to a second for each 1,000 lines.
 
 ## What's proved
 The steps:

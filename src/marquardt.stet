@@ -104,8 +104,6 @@ fn has_just_overshot(fit: Fit) -> Bool {
   fit.steps.last()?.outcome == :reverted and fit.steps.get(fit.steps.size - 2)?.outcome != :reverted
 }
 
-pub fn has_converged(fit: Fit) -> Bool { linearize(fit).ending(fit) is :minimum }
-
 // No small change improves a fit that ends at a `:minimum` or a `:fold`, but at a fold the lines
 // don't fix its cell.
 pub type Ending = minimum | fold | unfinished

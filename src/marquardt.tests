@@ -11,6 +11,8 @@ fn descended(system: System, guess: Cell, lines: [Line], max_steps: Size = 200) 
   descend(fit, max_steps)
 }
 
+fn has_converged(fit: Fit) -> Bool { linearize(fit).ending(fit) is :minimum }
+
 test "exact lines give back their cell, in every system" {
   system = each(System.all)
   truth = cell_of(system)
