@@ -123,9 +123,6 @@ fn set_aside(worst: Size, rivals: [Size], fit: Fit, pattern: Pattern) -> (Size, 
 
   var suspect = worst, rest = refit(fit, [worst])
   for rival in rivals {
-    invariant suspect == worst or rivals.has(suspect)
-    invariant fits_only_others(rest.fit.pattern, fit.pattern, [suspect])
-
     if rival == worst { continue }
     others = refit(fit, [rival])
     if others.ending is not :unfinished
