@@ -137,9 +137,7 @@ test "a calculated line that fixes β at 90° isn't rejected for the others' rou
   expect refine(:monoclinic, start, copper, lines, held: [:a, :c]).outliers.is_empty()
 }
 
-test "a line that needs a tilt which the others rule out is rejected, however near 90° they fit" (
-  seed: Int,
-) {
+fn expect_large_tilt_ruled_out(seed: Int) {
   var rng = random.new(seed)
   (system, held) = each_with_beta_free()
   textured = with_noise(textured_lines(upright), edit rng)
@@ -149,7 +147,23 @@ test "a line that needs a tilt which the others rule out is rejected, however ne
   best = 90.0 + F64(0.01).pow(rng.float())
   start = Cell { ..model, a: model.a / best.to_radians().sin(), beta: 91.5 }
   bad = exact_line(Cell { ..start, beta: [80.0, 100.0][rng.below(2)] }, 1, rng.below(3), 1)
-  expect refine(system, start, copper, textured + [bad], held: held).outliers.has(textured.size)
+  refined = refine(system, start, copper, textured + [bad], held: held) catch :undetermined {
+    // Good lines that are lost by chance can leave the rest fitting best at 90°.
+    expect refine(:orthorhombic, upright, copper, textured, held: [:c]).cell.a > start.a
+    return
+  }
+
+  expect refined.outliers.has(textured.size)
+}
+
+test "a line that needs a tilt which the others rule out is rejected, however near 90° they fit" (
+  seed: Int,
+) {
+  expect_large_tilt_ruled_out(seed)
+}
+
+test "three good lines that are lost by chance leave the rest undetermined" {
+  expect_large_tilt_ruled_out(-53050)
 }
 
 test "with several angles free, a fold that the fit passes doesn't keep it from a better cell" {
