@@ -10,15 +10,9 @@ None.
 4. A line whose three indices are all zero is refused.
 5. The cell that I get is the best fit to the lines that were kept, and the misfit, errors and residuals are that cell's. If there's no such cell, I'm told so. It may only be a fit that no small change improves if I refine a correction or hold a parameter from a wild start, if I hold a parameter of a rhombohedral, monoclinic or triclinic cell and my pattern isn't well spread, or if a line is kept that the corrections take below 0° or past 180°.
 6. No line is left out without my being told.
-7. A correction that I hold never moves.
+7. A parameter or a correction that I hold never moves, not even by rounding.
 8. Adding the same amount to every angle and to the given offset changes only the offset, but for rounding: not the cell, the errors or the outliers.
-9. A program that asks for no correction runs unedited, and gets the answers that it got before there were corrections, as quickly. But one that names every field of a result may need an edit when results gain a field.
-10. A parameter that I hold never moves, not even by rounding.
-11. A program that holds no parameter runs unedited, and gets the answers that it got before parameters could be held, as quickly.
-12. If a line may be rejected, and the others are good and enough to check one another, a line that their fit plainly misses is never kept, whatever I hold or refine.
-13. When just that line is rejected, I get the answer that a weight of 0 on it would give.
-
-Rules 9 and 11 give way only where the old answer kept a line that the others plainly miss.
+9. If a line may be rejected, and the others are good and enough to check one another, a line that their fit plainly misses is never kept, whatever I hold or refine. When just that line is rejected, I get the answer that a weight of 0 on it would give.
 
 ## Other rules
 - There's one wavelength for the whole pattern, and a line's angle is 2θ, in degrees.
