@@ -25,6 +25,12 @@ test "a height is at most a tenth of the radius, either way" {
   expect Alignment(height: each_treatment(bad), radius: 240.0) fails :bad_height
 }
 
+test "the offset is checked first, then the radius, and then the height" {
+  expect Alignment(offset: :held(11.0), height: :held(30.0), radius: -240.0) fails :bad_offset
+  expect Alignment(offset: :held(1.0), height: :held(30.0), radius: -240.0) fails :bad_radius
+  expect Alignment(offset: :held(1.0), height: :held(30.0), radius: 240.0) fails :bad_height
+}
+
 test "a refusal says which of the three is wrong" {
   expect "{BadAlignment.bad_offset}" == "the zero offset has to be from -10 to 10 degrees"
   expect "{BadAlignment.bad_radius}".starts_with("the goniometer's radius")

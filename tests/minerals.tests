@@ -438,3 +438,85 @@ test "a peak that's listed twice counts as two readings, unless one has a weight
   expect reads(twice.cell.a, "5.43160") and reads(twice.errors?.a, "0.00141")
   expect once.outliers.is_empty() and unweighted.outliers.is_empty() and twice.outliers.is_empty()
 }
+
+test "a standard's line is rejected once Student's t passes its limit, with the offset refined" {
+  alignment = Alignment(offset: :refined(0.0))
+  var lines = silicon
+  lines[3].two_theta = 69.219  // Here t is 0.88 of its limit.
+  kept = refine_standard(lines, alignment)
+  expect kept.outliers.is_empty()
+  expect reads(kept.corrections.offset, "0.08212")
+    and reads(kept.correction_errors?.offset, "0.00154")
+
+  lines[3].two_theta = 69.222  // Here it's 1.11 of its limit.
+  rejected = refine_standard(lines, alignment)
+  expect rejected.outliers == [3]
+  expect reads(rejected.corrections.offset, "0.08074")
+    and reads(rejected.correction_errors?.offset, "0.00078")
+}
+
+test "a calculated silicon line has to be 0.000001° out to be rejected, with the offset refined" {
+  (error, is_rejected) = each((0.9e-6, false), (1.1e-6, true))
+  var lines = silicon.map(line => {
+    sine =
+      wavelength * F64(line.h * line.h + line.k * line.k + line.l * line.l).sqrt() / (2.0 * 5.431)
+    Line { ..line, two_theta: 2.0 * sine.asin().to_degrees() + 0.08 }
+  })
+
+  lines[3].two_theta += error
+  refined = refine_silicon(lines, Alignment(offset: :refined(0.0)))
+  expect refined.outliers == if is_rejected { [3] } else { [] }
+  expect reads(refined.cell.a, "5.431000") and reads(refined.corrections.offset, "0.080000")
+}
+
+test "a good line that's out of the starting cell's reach fails the call, unless its weight is 0" {
+  start = Cell { ..silicon_cell, a: 5.33, b: 5.33, c: 5.33 }
+  alignment = Alignment(offset: :refined(0.0))
+  var lines = silicon + lines_of([(4, 4, 4, 158.71)])
+  expect refine(:cubic, start, wavelength, lines, alignment: alignment) fails :out_of_reach(8)
+
+  lines[8].weight = 0.0
+  refined = refine(:cubic, start, wavelength, lines, alignment: alignment)
+  expect reads(refined.cell.a, "5.431246") and reads(refined.residuals[8], "0.02979")
+  expect refined.outliers.is_empty()
+}
+
+test "a misread quartz line that alone fixes c is kept, and gives a wrong c with a small error" {
+  (two_theta, c, error) = each((39.472, "5.40439", "0.00053"), (39.972, "5.31398", "0.00051"))
+  lines = lines_of([
+    (1, 0, 0, 20.860),
+    (1, 1, 0, 36.543),
+    (2, 0, 0, 42.452),
+    (2, 1, 0, 57.238),
+    (3, 0, 0, 65.785),
+    (1, 0, 2, two_theta),
+  ])
+
+  refined = refine(:hexagonal, quartz_cell, wavelength, lines)
+  expect reads(refined.cell.c, c) and reads(refined.errors?.c, error)
+  expect reads(refined.residuals[5], "0.00000") and reads(refined.misfit * 1e5, "3.3239")
+  expect refined.outliers.is_empty()
+}
+
+test "a line that the slopes clear is rejected if its real t is over twice its limit" {
+  start = Cell { ..textured_cell, a: 5.80067 }
+  var lines = textured(32.727) + lines_of([(1, 0, 1, 20.36)])  // Here t is 1.6 times its limit.
+  kept = refine(:monoclinic, start, wavelength, lines, held: [:a, :c])
+  expect kept.outliers.is_empty()
+  expect reads(kept.cell.beta, "93.196") and reads(kept.misfit, "0.016145")
+
+  lines[10].two_theta = 20.56  // Here it's 2.6 times its limit.
+  rejected = refine(:monoclinic, start, wavelength, lines, held: [:a, :c])
+  expect rejected.outliers == [10] and reads(rejected.misfit, "0.0017142")
+}
+
+test "if the others fit best at 90°, a line is rejected once its real t passes its limit" {
+  // Here t is 0.77 of its limit.
+  kept = refine(:monoclinic, textured_cell, wavelength, textured(32.797), held: [:a, :c])
+  expect kept.outliers.is_empty()
+  expect reads(kept.cell.beta, "91.333") and reads(kept.misfit, "0.0062012")
+
+  // Here it's 1.41 of its limit, and without the line the others don't fix β.
+  lines = textured(32.857)
+  expect refine(:monoclinic, textured_cell, wavelength, lines, held: [:a, :c]) fails :undetermined
+}
