@@ -215,20 +215,20 @@ pub fn refine(
   constraints = Constraints { system, held: copy held }
   unrefined = input.checked_fit(constraints, start, wavelength, lines, alignment)
   if not reciprocal.can_determine(unrefined.pattern, constraints, start) { fail :undetermined }
-  if not marquardt.linearize(unrefined).problem.is_determined() { fail :undetermined }
+  if not unrefined.linearized().problem.is_determined() { fail :undetermined }
 
   outliers: List<Size> = if options.reject_outliers { screening.find(unrefined) } else { [] }
 
-  fit = marquardt.descend(unrefined.restarted_without(outliers), options.max_steps)
-  linearized = marquardt.linearize(fit)
-  match linearized.ending(fit) {
+  ended = marquardt.descend(unrefined.restarted_without(outliers), options.max_steps)
+  fit = ended.fit
+  match ended.ending {
     :minimum => {}
     // A fit that ran out of steps beside a fold might have settled with more.
     :fold if fit.steps.size < options.max_steps => fail :undetermined
     :fold | :unfinished => fail :not_converged
   }
 
-  errors = standard_errors(fit, linearized.problem)
+  errors = standard_errors(ended)
   Refinement {
     cell: fit.cell,
     errors: errors?.cell,

@@ -4,15 +4,15 @@ must only panic explicitly
 
 import ./alignment { Corrections }
 import ./cell { Cell, zero }
-import ./fit { Fit }
-import ./least_squares { Problem, zeros }
+import ./convergence { EndedFit }
+import ./least_squares { zeros }
 import ./volume { relative_slopes, volume }
 
 pub data Errors { cell: Cell, corrections: Corrections, volume: F64 }
 
-// `problem` is the fit's, linearized. Returns none if there are only as many lines as free
-// parameters.
-pub fn standard_errors(fit: Fit, problem: Problem) -> Errors? {
+// Returns none if there are only as many lines as free parameters.
+pub fn standard_errors(ended: EndedFit) -> Errors? {
+  (fit, problem) = (ended.fit, ended.linearized.problem)
   spare_lines = fit.spare_lines()
   if spare_lines <= 0 { return none }
 

@@ -5,6 +5,7 @@ must only panic explicitly
 import ./alignment { Corrections, keeps_held }
 import ./cell { Cell, has_symmetry, spread_along }
 import ./constraints { Constraints, agree_on }
+import ./equations { Linearized }
 import ./least_squares { Row, Unknowns }
 import ./pattern { Pattern, are_finite }
 
@@ -89,6 +90,11 @@ pub fn Fit.spread(self, amounts: Row) -> (Cell, Corrections) {
 
 // The degrees of freedom: how many more fitted lines there are than free parameters.
 pub fn Fit.spare_lines(self) -> Int { @pattern.lines.count(line => line.is_fitted()) - @unknowns() }
+
+// The linear problem that stands for the fit near its present cell.
+pub fn Fit.linearized(self) -> Linearized {
+  Linearized.of(@pattern.equations(@cell, @corrections, @constraints), @unknowns())
+}
 
 // A cell on trial. It has no misfit if it's impossible, or gives a fitted line no angle.
 pub unique type Trial { fit: Fit, cell: Cell, corrections: Corrections, misfit: F64? } must finish

@@ -7,10 +7,12 @@
 must only panic explicitly
 
 import math { pi }
+import ./convergence { EndedFit }
+import ./equations { Linearized, problem_of }
 import ./fit { Fit }
 import ./fold
 import ./least_squares { Problem, Row, Unknowns, dot, zeros }
-import ./marquardt { Ending, Linearized, descend, linearize, problem_of }
+import ./marquardt { descend }
 import ./pattern { Equation, Line, Pattern }
 import ./reciprocal { can_determine }
 import ./student
@@ -101,23 +103,16 @@ spec fn fits_only_others(part: Pattern, whole: Pattern, left_out: [Size]) -> Boo
   }
 }
 
-// One of the search's fits, and how it ended.
-unique type Refit { fit: Fit, linearized: Linearized, ending: Ending }
-  claim every equation in @linearized.equations { @fit.pattern.has_fitted_line(equation.line) }
-
 // Refines afresh from the starting cell, as if the lines at these positions had no weight.
-fn refit(unrefined: Fit, left_out: [Size]) -> Refit {
+fn refit(unrefined: Fit, left_out: [Size]) -> EndedFit {
   claim fits_only_others(result.fit.pattern, unrefined.pattern, left_out)
 
-  fit = descend(unrefined.restarted_without(left_out), search_steps, is_hurried: true)
-  linearized = linearize(fit)
-  ending = linearized.ending(fit)
-  Refit { fit, linearized, ending }
+  descend(unrefined.restarted_without(left_out), search_steps, is_hurried: true)
 }
 
 // Returns the line to set aside from a fit, and the fit without it. That's the worst one by the
 // slopes, unless a rival's removal really does more, and enough to show that it's bad.
-fn set_aside(worst: Size, rivals: [Size], fit: Fit, pattern: Pattern) -> (Size, Refit) {
+fn set_aside(worst: Size, rivals: [Size], fit: Fit, pattern: Pattern) -> (Size, EndedFit) {
   claim result.0 == worst or rivals.has(result.0)
   claim fits_only_others(result.1.fit.pattern, fit.pattern, [result.0])
 
@@ -140,14 +135,15 @@ fn set_aside(worst: Size, rivals: [Size], fit: Fit, pattern: Pattern) -> (Size, 
 // because each is the only one that fixes a parameter.
 type Survey { worst: Size? = none, unchecked: Int = 0 }
 
-fn survey_of(rest: Refit) -> Survey {
+fn survey_of(rest: EndedFit) -> Survey {
   claim if result.worst is some(worst) { rest.fit.pattern.has_fitted_line(worst) }
 
   match rest.ending {
     :minimum => survey_by(rest.linearized, rest.fit)
-    :fold => survey_by(Linearized.of(fold.equations_beside(rest.fit), rest.fit), rest.fit)
+    :fold =>
+      survey_by(Linearized.of(fold.equations_beside(rest.fit), rest.fit.unknowns()), rest.fit)
     // A bad line can send the cell off to infinity, and then the starting cell is the better guide.
-    :unfinished => survey_by(linearize(rest.fit.restarted_without([])), rest.fit)
+    :unfinished => survey_by(rest.fit.restarted_without([]).linearized(), rest.fit)
   }
 }
 
@@ -182,7 +178,8 @@ fn survey_by(linearized: Linearized, fit: Fit) -> Survey {
 fn rivals_in(fit: Fit) -> List<Size> {
   claim every rival in result { fit.pattern.has_fitted_line(rival) }
 
-  linearized = Linearized.of(fit.pattern.measured_equations(fit.start, fit.constraints), fit)
+  linearized =
+    Linearized.of(fit.pattern.measured_equations(fit.start, fit.constraints), fit.unknowns())
   step = linearized.problem.solve(0.0)
   misfit =
     linearized.equations.sum(equation => (equation.residual - dot(equation.slopes, step)).powi(2))
@@ -237,7 +234,7 @@ fn those_that_disagree(suspects: [Size], unrefined: Fit) -> List<Size> {
 }
 
 // Whether one of the suspects lies too far from where `rest`, the fit without them, predicts it.
-fn disagrees(suspect: Size, suspects: [Size], unrefined: Fit, rest: Refit) -> Bool {
+fn disagrees(suspect: Size, suspects: [Size], unrefined: Fit, rest: EndedFit) -> Bool {
   proved require suspect < unrefined.pattern.lines.size
 
   (pattern, fit) = (unrefined.pattern, rest.fit)
