@@ -113,6 +113,12 @@ pub fn Fit.begin_trial(take self, change: Cell, adjustment: Corrections = Correc
   trial_of(self, cell, corrections)
 }
 
+// Tries a step that has an amount for each unknown.
+pub fn Fit.begin_step(take self, amounts: Row) -> Trial {
+  (change, adjustment) = @spread(amounts)
+  @begin_trial(change, adjustment)
+}
+
 // Tries a cell that was found some other way. It should be all but the best, so the steps from
 // there need no damping.
 pub fn Fit.begin_leap(take self, cell: Cell, corrections: Corrections) -> Trial {

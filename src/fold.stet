@@ -47,8 +47,7 @@ pub fn ahead_of(fit: Fit) -> (Cell, Corrections)? {
       return if is_within(fine_tilt, scout) { (scout.cell, scout.corrections) } else { none }
     }
 
-    (change, adjustment) = scout.spread(step)
-    scout = scout.begin_trial(change, adjustment).finish()
+    scout = scout.begin_step(step).finish()
   }
 
   none

@@ -2,25 +2,19 @@
 
 must only panic explicitly
 
-import ./alignment { Corrections }
-import ./cell { Cell }
 import ./convergence { EndedFit, Standing }
 import ./fit { Fit }
-import ./fold
-import ./reciprocal
-
-// A fit that hasn't converged in this many steps is crawling along a curved valley, and may need
-// thousands more.
-const steps_before_leap = 50
-
-// A fit that's still going after this many may be crawling toward a fold.
-const steps_before_scout = 400
+import ./rescue { Move, Rescues }
 
 // Takes trial steps until the fit has converged, can go no further, or has taken `max_steps`.
 //
-// With several angles free, a fold can lie on the way to a better fit. So then a fit only goes
-// straight to one if it `is_hurried`, as the many that look for outliers are.
-pub fn descend(take unrefined: Fit, max_steps: Size, is_hurried: Bool = false) -> EndedFit {
+// With several angles free, a fold can lie on the way to a better fit. If it
+// `may_end_at_first_fold`, the fit goes straight to one all the same, which saves many steps.
+pub fn descend(
+  take unrefined: Fit,
+  max_steps: Size,
+  may_end_at_first_fold: Bool = false,
+) -> EndedFit {
   claim terminates
   claim identical(result.fit.constraints, old unrefined.constraints)
     and identical(result.fit.start, old unrefined.start)
@@ -30,8 +24,8 @@ pub fn descend(take unrefined: Fit, max_steps: Size, is_hurried: Bool = false) -
 
   if unrefined.unknowns() == 0 { return EndedFit.of(unrefined) }
 
-  var may_scout_early = is_hurried or unrefined.constraints.free_angles() == 1
-  var fit = take unrefined, has_leapt = false
+  var rescues = Rescues(unrefined.constraints, may_end_at_first_fold)
+  var fit = take unrefined
   for taken in 0..max_steps {
     // The prover can find these itself, but only by a long search.
     invariant identical(fit.constraints, old unrefined.constraints)
@@ -40,52 +34,22 @@ pub fn descend(take unrefined: Fit, max_steps: Size, is_hurried: Bool = false) -
     invariant fit.steps.size == old unrefined.steps.size + taken
 
     standing = Standing.of(fit)
-    (problem, is_settled, is_stuck) =
-      (standing.linearized.problem, standing.is_settled, standing.is_stuck)
-
-    // With parameters held, a fit may be settled or crawling, and still have a way down.
-    way_down = if is_settled or taken > steps_before_leap { standing.way_down() } else { none }
-    if is_settled and way_down is none { break }
-
-    // The steps can follow a length off to infinity, or be lost in rounding, though there's a best
-    // cell. So before it gives up, a fit tries one leap straight to that cell.
-    var target: (Cell, Corrections)? = none
-    if not has_leapt and (is_stuck or taken >= steps_before_leap) {
-      has_leapt = true
-      match reciprocal.best_cell(fit.pattern, fit.constraints, fit.start) {
-        :found(cell, corrections) => target = (cell, corrections)
-        :no_such_cell => break
-        :unknown => {}
-      }
-    }
-
-    // Steps overshoot a fold, and then take a hundred more to close on it, or stick short of its
-    // best point. So a fit looks ahead when it first overshoots toward one, and as a last resort.
-    should_scout = is_stuck
-      or taken == steps_before_scout
-      or may_scout_early and has_just_overshot(fit) and fold.is_approached(fit, problem)
-    if should_scout and target is none {
-      may_scout_early = false
-      if fold.ahead_of(fit) is some((cell, corrections)) {
+    move = rescues.offer(standing, taken) else damped_step(standing)
+    match move {
+      :step(amounts) => fit = fit.begin_step(amounts).finish()
+      :leap(cell, corrections) => fit = fit.begin_leap(cell, corrections).finish()
+      :last_leap(cell, corrections) =>
         return EndedFit.of(fit.begin_leap(cell, corrections).finish())
-      }
+      :stop => break
     }
-
-    trial = if target is some((cell, corrections)) {
-      fit.begin_leap(cell, corrections)
-    } else {
-      if is_stuck { break }
-      (change, adjustment) = fit.spread(way_down else problem.solve(fit.damping))
-      fit.begin_trial(change, adjustment)
-    }
-
-    fit = trial.finish()
   }
 
   EndedFit.of(fit)
 }
 
-// Whether the last step was reverted, and the one before it wasn't.
-fn has_just_overshot(fit: Fit) -> Bool {
-  fit.steps.last()?.outcome == :reverted and fit.steps.get(fit.steps.size - 2)?.outcome != :reverted
+// Marquardt's own move. Finishing its trial lowers the damping if it's accepted, and else raises
+// it.
+fn damped_step(standing: Standing) -> Move {
+  if standing.is_settled or standing.is_stuck { return :stop }
+  :step(standing.linearized.problem.solve(standing.fit.damping))
 }

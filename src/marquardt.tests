@@ -1,4 +1,4 @@
-import ./cell { System }
+import ./cell { Cell, System }
 import ./constraints { Constraints }
 import ./pattern { Line, Pattern }
 import ./samples { cell_of, copper, exact_line, exact_lines, is_near, model_misfit, noisy_lines }

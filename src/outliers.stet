@@ -107,7 +107,7 @@ spec fn fits_only_others(part: Pattern, whole: Pattern, left_out: [Size]) -> Boo
 fn refit(unrefined: Fit, left_out: [Size]) -> EndedFit {
   claim fits_only_others(result.fit.pattern, unrefined.pattern, left_out)
 
-  descend(unrefined.restarted_without(left_out), search_steps, is_hurried: true)
+  descend(unrefined.restarted_without(left_out), search_steps, may_end_at_first_fold: true)
 }
 
 // Returns the line to set aside from a fit, and the fit without it. That's the worst one by the
