@@ -71,6 +71,14 @@ pub fn Fit.new(take constraints: Constraints, start: Cell, take pattern: Pattern
   Fit { constraints, pattern, start, starting_misfit: misfit, cell: start, corrections, misfit }
 }
 
+// Returns a new fit to the same lines, back at the starting cell.
+pub fn Fit.rewound(self) -> Fit {
+  Fit.new(@constraints, @start, @pattern) else panic("the lines were within reach before")
+}
+
+// Returns a new fit that has leapt to where this one is, and so is all but undamped.
+pub fn Fit.undamped_copy(self) -> Fit { @rewound().begin_leap(@cell, @corrections).finish() }
+
 // Returns a new fit at the starting cell, in which the lines at these positions have no weight.
 pub fn Fit.restarted_without(self, left_out: [Size]) -> Fit {
   Fit.new(@constraints, @start, @pattern.without(left_out))

@@ -41,7 +41,7 @@ pub fn is_approached(fit: Fit, problem: Problem) -> Bool {
 pub fn ahead_of(fit: Fit) -> (Cell, Corrections)? {
   if not may_fold(fit) { return none }
 
-  var scout = fit.restarted_without([]).begin_leap(fit.cell, fit.corrections).finish()
+  var scout = fit.undamped_copy()
   for _ in 0..most_steps {
     step = curvature.way_along(scout) else {
       return if is_within(fine_tilt, scout) { (scout.cell, scout.corrections) } else { none }

@@ -143,7 +143,7 @@ fn survey_of(rest: EndedFit) -> Survey {
     :fold =>
       survey_by(Linearized.of(fold.equations_beside(rest.fit), rest.fit.unknowns()), rest.fit)
     // A bad line can send the cell off to infinity, and then the starting cell is the better guide.
-    :unfinished => survey_by(rest.fit.restarted_without([]).linearized(), rest.fit)
+    :unfinished => survey_by(rest.fit.rewound().linearized(), rest.fit)
   }
 }
 
