@@ -99,6 +99,14 @@ pub fn Fit.spread(self, amounts: Row) -> (Cell, Corrections) {
 // The degrees of freedom: how many more fitted lines there are than free parameters.
 pub fn Fit.spare_lines(self) -> Int { @pattern.lines.count(line => line.is_fitted()) - @unknowns() }
 
+// The variance of a line whose weight is 1. It means nothing unless there are lines to spare.
+pub fn Fit.scatter(self) -> F64 { @scaled_by_scatter(1.0) }
+
+// Turns a variance that takes the scatter to be 1 into the real one.
+pub fn Fit.scaled_by_scatter(self, variance: F64) -> F64 {
+  variance * @misfit / F64(@spare_lines())
+}
+
 // The linear problem that stands for the fit near its present cell.
 pub fn Fit.linearized(self) -> Linearized {
   Linearized.of(@pattern.equations(@cell, @corrections, @constraints), @unknowns())

@@ -121,7 +121,7 @@ fn set_aside(worst: Size, rivals: [Size], fit: Fit, pattern: Pattern) -> (Size, 
     if rival == worst { continue }
     others = refit(fit, [rival])
     if others.ending is not :unfinished
-        and rest.fit.misfit - others.fit.misfit > rival_lead * scatter_of(others.fit)
+        and rest.fit.misfit - others.fit.misfit > rival_lead * others.fit.scatter()
         and is_significant(fit.misfit - others.fit.misfit, pattern, others.fit) {
       suspect = rival
       rest = others
@@ -270,11 +270,8 @@ fn is_significant(added: F64, pattern: Pattern, rest: Fit) -> Bool {
 
   // The worst of many lines is bound to look unlikely, so they share the chance between them.
   chance = false_alarm_chance / F64(pattern.lines.count(line => line.is_fitted()))
-  added > 0.0 and student.tail((added / scatter_of(rest)).sqrt(), spare_lines) < chance
+  added > 0.0 and student.tail((added / rest.scatter()).sqrt(), spare_lines) < chance
 }
-
-// The variance of a line whose weight is 1.
-fn scatter_of(fit: Fit) -> F64 { fit.misfit / F64(fit.spare_lines()) }
 
 // How many standard errors a line lies from where the fit of the rest predicts it, if the scatter
 // is 1. It's measured in sin²θ, because near 180° an angle's slope has no limit, and then there's
