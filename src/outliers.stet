@@ -6,23 +6,15 @@
 
 must only panic explicitly
 
-import math { pi }
 import ./convergence { EndedFit }
 import ./equations { Linearized, problem_of }
 import ./fit { Fit }
 import ./fold
 import ./least_squares { Problem, Row, Unknowns, dot, zeros }
-import ./marquardt { descend }
 import ./pattern { Equation, Line, Pattern }
 import ./reciprocal { can_determine }
-import ./student
-
-// About this share of patterns whose errors are all normal will lose a line by chance.
-const false_alarm_chance = 0.01
-
-// A residual of fewer degrees than this is finer than any measurement. Without a floor, the lines
-// of a calculated pattern would be rejected for their rounding.
-const least_outlier = 1e-6
+import ./refit { fits_only_others, refit }
+import ./verdict { disagrees, is_significant }
 
 // With more leverage than this, what a line's removal would gain can be lost in rounding, unless
 // the problem is solved without it. No more than six lines can have so much.
@@ -34,14 +26,6 @@ const doubtful_leverage = 0.9
 // A rival has to leave less misfit than the worst line does, by this many times the scatter.
 // Anything less is a tie that chance could turn either way.
 const rival_lead = 4.0
-
-// A line that the slopes have cleared is still rejected if it really adds this many times the
-// misfit that would be significant. With no allowance, two trials would lose more good lines.
-const second_trial_allowance = 4.0
-
-// A bad line can keep a fit crawling for thousands of steps, so after this many the search takes it
-// for one with no best cell. If this were the caller's limit, that would change the outliers.
-const search_steps = 500
 
 // Returns the outliers' positions, in order.
 pub fn find(unrefined: Fit) -> List<Size> {
@@ -93,23 +77,6 @@ spec fn are_fitted_once(positions: [Size], pattern: Pattern) -> Bool {
   }
 }
 
-// Whether each line that's fitted in `part` is fitted in `whole` too, and isn't one that's left
-// out.
-spec fn fits_only_others(part: Pattern, whole: Pattern, left_out: [Size]) -> Bool {
-  every position: Size {
-    if part.has_fitted_line(position) {
-      whole.has_fitted_line(position) and not left_out.has(position)
-    }
-  }
-}
-
-// Refines afresh from the starting cell, as if the lines at these positions had no weight.
-fn refit(unrefined: Fit, left_out: [Size]) -> EndedFit {
-  claim fits_only_others(result.fit.pattern, unrefined.pattern, left_out)
-
-  descend(unrefined.restarted_without(left_out), search_steps, may_end_at_first_fold: true)
-}
-
 // Returns the line to set aside from a fit, and the fit without it. That's the worst one by the
 // slopes, unless a rival's removal really does more, and enough to show that it's bad.
 fn set_aside(worst: Size, rivals: [Size], fit: Fit, pattern: Pattern) -> (Size, EndedFit) {
@@ -122,7 +89,7 @@ fn set_aside(worst: Size, rivals: [Size], fit: Fit, pattern: Pattern) -> (Size, 
     others = refit(fit, [rival])
     if others.ending is not :unfinished
         and rest.fit.misfit - others.fit.misfit > rival_lead * others.fit.scatter()
-        and is_significant(fit.misfit - others.fit.misfit, pattern, others.fit) {
+        and is_significant(fit.misfit - others.fit.misfit, pattern, others) {
       suspect = rival
       rest = others
     }
@@ -231,81 +198,4 @@ fn those_that_disagree(suspects: [Size], unrefined: Fit) -> List<Size> {
   }
 
   disagreeing
-}
-
-// Whether one of the suspects lies too far from where `rest`, the fit without them, predicts it.
-fn disagrees(suspect: Size, suspects: [Size], unrefined: Fit, rest: EndedFit) -> Bool {
-  proved require suspect < unrefined.pattern.lines.size
-
-  (pattern, fit) = (unrefined.pattern, rest.fit)
-  line = pattern.lines[suspect]
-  miss = if pattern.metric(fit.cell).two_theta(line) is some(angle) {
-    pattern.alignment.shift(fit.corrections).residual(line.two_theta, angle).abs()
-  } else {
-    F64.infinity()
-  }
-
-  if rest.ending is :unfinished or miss <= least_outlier { return false }
-  if rest.ending is :minimum
-      and is_significant(deviation(line, fit, rest.linearized.problem).powi(2), pattern, fit) {
-    return true
-  }
-
-  // The slopes say nothing on a fold, and can clear any line near one, so the line is fitted to see
-  // what it really adds. That's no more than if nothing moved, which usually settles it sooner.
-  allowance = if rest.ending is :fold { 1.0 } else { second_trial_allowance }
-  if not is_significant(line.weight * miss * miss / allowance, pattern, fit) { return false }
-
-  joined = refit(unrefined, suspects.filter(other => other != suspect))
-  added = joined.fit.misfit - fit.misfit
-  added > line.weight * least_outlier * least_outlier
-    and is_significant(added / allowance, pattern, fit)
-}
-
-// Whether one of the pattern's lines, in adding this much to the misfit of the rest, adds more than
-// their scatter can explain.
-fn is_significant(added: F64, pattern: Pattern, rest: Fit) -> Bool {
-  spare_lines = rest.spare_lines()
-  if spare_lines < 1 { panic("only a third of the spare lines are set aside") }
-
-  // The worst of many lines is bound to look unlikely, so they share the chance between them.
-  chance = false_alarm_chance / F64(pattern.lines.count(line => line.is_fitted()))
-  added > 0.0 and student.tail((added / rest.scatter()).sqrt(), spare_lines) < chance
-}
-
-// How many standard errors a line lies from where the fit of the rest predicts it, if the scatter
-// is 1. It's measured in sin²θ, because near 180° an angle's slope has no limit, and then there's
-// no angle.
-fn deviation(line: Line, rest: Fit, problem: Problem) -> F64 {
-  prediction = rest.pattern.prediction(line, rest.cell, rest.constraints)
-  nearest = prediction.sine_squared.clamp(0.0, 1.0).sqrt().asin()
-  bragg = 2.0 * nearest.to_degrees()
-
-  shift = rest.pattern.alignment.shift(rest.corrections)
-  var shift_slopes = zeros
-  rest.pattern.alignment.put_slopes(
-    edit shift_slopes,
-    rest.constraints.directions().size,
-    bragg,
-    1.0,
-  )
-
-  // The corrections can take a reading past 0° or 180°, where sin²θ turns back. No cell could
-  // explain the excess, so it's counted apart.
-  corrected = shift.removed_from(line.two_theta, bragg)
-  within_reach = corrected.clamp(0.0, 180.0)
-  excess =
-    (corrected - within_reach).abs() / (1.0 / line.weight + problem.variance(shift_slopes)).sqrt()
-  measured = 0.5 * within_reach.to_radians()
-
-  // The line's own error is in degrees of 2θ. This converts it, midway between the two angles.
-  per_degree = 0.5 * (measured + nearest).sin() * (pi / 180.0)
-  stretch = shift.stretch(bragg)
-  var slopes = zeros
-  for i, edit slope in slopes {
-    slope = stretch * prediction.slopes[i] + per_degree * shift_slopes[i]
-  }
-
-  variance = per_degree * per_degree / line.weight + problem.variance(slopes)
-  (measured.sin().powi(2) - prediction.sine_squared).abs() / variance.sqrt() + excess
 }
