@@ -7,6 +7,10 @@ import extra/dual { Dual, Elementary }
 import ./alignment { Alignment, Corrections, Shift, aligned }
 import ./cell { Cell }
 import ./constraints { Constraints }
+import ./geometry {
+  HalfAngleSines, Sloped, half_angle_sines, parameters_of, sine_of, slope_along,
+  sloped_parameters_of,
+}
 import ./least_squares { Row, dot, zeros }
 
 // An indexed peak. Its angle is in degrees, and its weight is usually 1/σ² of that angle. A line
@@ -113,16 +117,14 @@ pub fn Pattern.equations(
     scale = line.weight.sqrt()
     stretched = scale * shift.stretch(angle.v)
     var slopes = zeros
-    for i, direction in directions {
-      slopes[i] = stretched * dot(angle.d, parameters_of(direction))
-    }
+    for i, direction in directions { slopes[i] = stretched * slope_along(direction, angle) }
 
     @alignment.put_slopes(edit slopes, directions.size, angle.v, scale)
     equations.push(Equation {
       line: position,
       slopes,
       residual: scale * shift.residual(line.two_theta, angle.v),
-      held_slopes: stretched * held_directions.sum(held => dot(angle.d, parameters_of(held)).abs()),
+      held_slopes: stretched * held_directions.sum(held => slope_along(held, angle).abs()),
     })
   }
 
@@ -171,16 +173,12 @@ pub fn Pattern.prediction(self, line: Line, cell: Cell, constraints: Constraints
 }
 
 // Turns a slope for each of the cell's six parameters into one for each direction.
-pub fn slopes_along(directions: [Cell], quantity: Dual<F64, 6>) -> Row {
+pub fn slopes_along(directions: [Cell], quantity: Sloped) -> Row {
   require directions.size <= 6
 
   var slopes = zeros
-  for i, direction in directions { slopes[i] = dot(quantity.d, parameters_of(direction)) }
+  for i, direction in directions { slopes[i] = slope_along(direction, quantity) }
   slopes
-}
-
-pub fn parameters_of(cell: Cell) -> [F64; 6] {
-  [cell.a, cell.b, cell.c, cell.alpha, cell.beta, cell.gamma]
 }
 
 // The coefficients of sin²θ as a quadratic form in h, k and l: the reciprocal metric, times λ²/4.
@@ -197,27 +195,23 @@ pub fn Pattern.tangents(self, cell: Cell, directions: [Cell]) -> List<[F64; 6]> 
   Metric { hh, kk, ll, kl, lh, hk } = @dual_metric(cell)
   directions.map(direction => {
     var tangent = [0.0; 6]
-    for i, term in [hh, kk, ll, kl, lh, hk] { tangent[i] = dot(term.d, parameters_of(direction)) }
+    for i, term in [hh, kk, ll, kl, lh, hk] { tangent[i] = slope_along(direction, term) }
     tangent
   })
 }
 
 // The metric, with its derivatives with respect to a relative change in each parameter.
-fn Pattern.dual_metric(self, cell: Cell) -> Metric<Dual<F64, 6>> {
-  var parameters = Dual.variables([1.0; 6])
-  for i, parameter in parameters_of(cell) { parameters[i] *= parameter }
-  metric_of(parameters, @wavelength)
+fn Pattern.dual_metric(self, cell: Cell) -> Metric<Sloped> {
+  metric_of(sloped_parameters_of(cell), @wavelength)
 }
 
 fn metric_of<T: Elementary>(parameters: [T; 6], wavelength: F64) -> Metric<T> {
   [a, b, c, alpha, beta, gamma] = parameters
   (sin_alpha, sin_beta, sin_gamma) = (sine_of(alpha), sine_of(beta), sine_of(gamma))
 
-  // These are the half-angle forms. The usual ones, in cosines, lose most of their digits in a
-  // sharp cell, such as a polytype's on rhombohedral axes.
-  half = (alpha + beta + gamma) * 0.5
-  (p, q, r, s) = (sine_of(half - alpha), sine_of(half - beta), sine_of(half - gamma), sine_of(half))
-  fullness = 4.0 * p * q * r * s  // This is (V / abc)², where V is the cell's volume.
+  sines = half_angle_sines(alpha, beta, gamma)
+  HalfAngleSines { p, q, r, s } = sines
+  fullness = sines.product(times: 4.0)  // This is (V / abc)².
 
   (x, y, z) = (0.5 * wavelength / a, 0.5 * wavelength / b, 0.5 * wavelength / c)
   Metric {
@@ -229,8 +223,6 @@ fn metric_of<T: Elementary>(parameters: [T; 6], wavelength: F64) -> Metric<T> {
     hk: 2.0 * x * y * (p * q - r * s) / fullness,
   }
 }
-
-pub fn sine_of<T: Elementary>(degrees: T) -> T { (degrees * (pi / 180.0)).sin() }
 
 // Returns a line's Bragg 2θ in degrees, or none if its planes are too close together to diffract.
 // Exactly 0° and 180° are left out too, since the angle has no derivative there.
