@@ -13,6 +13,7 @@ import ./src/constraints as constraining { Constraints, agree_on }
 import ./src/errors { standard_errors }
 import ./src/fit as fits { Fit, is_descent, state_after }
 import ./src/input
+import ./src/line as measured
 import ./src/marquardt
 import ./src/outliers as screening
 import ./src/pattern
@@ -22,7 +23,7 @@ import ./src/volume as volumes
 pub type Cell = cells.Cell
 pub type System = cells.System
 pub type Parameter = constraining.Parameter
-pub type Line = pattern.Line
+pub type Line = measured.Line
 pub type Step = fits.Step
 pub type Outcome = fits.Outcome
 pub type Failure = input.Failure

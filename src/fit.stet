@@ -7,7 +7,8 @@ import ./cell { Cell, has_symmetry, spread_along }
 import ./constraints { Constraints, agree_on }
 import ./equations { Linearized }
 import ./least_squares { Row, Unknowns }
-import ./pattern { Pattern, are_finite }
+import ./line { are_finite }
+import ./pattern { Pattern }
 
 const first_damping = 1e-3
 const damping_factor = 10.0

@@ -6,7 +6,8 @@ import ./alignment { Alignment }
 import ./cell { Cell, has_symmetry, is_length }
 import ./constraints { Constraints }
 import ./fit { Fit }
-import ./pattern { Line, Pattern }
+import ./line { Line }
+import ./pattern { Pattern }
 
 // Beyond these, a weighted square could overflow, or vanish and pass for a perfect fit.
 const least_weight = 1e-100

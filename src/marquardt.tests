@@ -1,6 +1,7 @@
 import ./cell { Cell, System }
 import ./constraints { Constraints }
-import ./pattern { Line, Pattern }
+import ./line { Line }
+import ./pattern { Pattern }
 import ./samples { cell_of, copper, exact_line, exact_lines, is_near, model_misfit, noisy_lines }
 
 fn unrefined_fit(system: System, guess: Cell, lines: [Line]) -> Fit {

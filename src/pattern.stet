@@ -3,7 +3,6 @@
 must only panic explicitly
 
 import math { pi }
-import extra/dual { Dual, Elementary }
 import ./alignment { Alignment, Corrections, Shift, aligned }
 import ./cell { Cell }
 import ./constraints { Constraints }
@@ -12,17 +11,8 @@ import ./geometry {
   sloped_parameters_of,
 }
 import ./least_squares { Row, dot, zeros }
-
-// An indexed peak. Its angle is in degrees, and its weight is usually 1/σ² of that angle. A line
-// of weight 0 takes no part in the fit.
-pub data Line { h: Int, k: Int, l: Int, two_theta: F64, weight: F64 = 1.0 }
-
-pub fn Line.is_fitted(self) -> Bool { @weight > 0.0 }
-
-// What it takes for a misfit to be a number, and not a NaN.
-pub spec fn are_finite(lines: [Line]) -> Bool {
-  every line in lines { line.two_theta.is_finite() and line.weight.is_finite() }
-}
+import ./line { Line, are_finite }
+import ./metric { Metric, metric_of, sloped_metric_of }
 
 pub data Pattern { wavelength: F64, lines: List<Line>, alignment: Alignment = aligned }
 
@@ -49,6 +39,8 @@ pub fn Pattern.without(self, left_out: [Size]) -> Pattern {
 
   Pattern { wavelength: @wavelength, lines, alignment: @alignment }
 }
+
+pub fn Pattern.metric(self, cell: Cell) -> Metric<F64> { metric_of(cell, @wavelength) }
 
 // Returns each line's measured angle less its calculated one, or none where the cell gives it none.
 pub fn Pattern.residuals(self, cell: Cell, corrections: Corrections) -> List<F64?> {
@@ -104,7 +96,7 @@ pub fn Pattern.equations(
 ) -> List<Equation> {
   claim every equation in result { @has_fitted_line(equation.line) }
 
-  metric = @dual_metric(cell)
+  metric = sloped_metric_of(cell, @wavelength)
   shift = @alignment.shift(corrections)
   directions = constraints.directions()
   held_directions = constraints.held_directions()
@@ -137,7 +129,7 @@ pub fn Pattern.equations(
 pub fn Pattern.measured_equations(self, cell: Cell, constraints: Constraints) -> List<Equation> {
   claim every equation in result { @has_fitted_line(equation.line) }
 
-  metric = @dual_metric(cell)
+  metric = sloped_metric_of(cell, @wavelength)
   shift = @alignment.shift(@alignment.given())
   directions = constraints.directions()
 
@@ -165,7 +157,7 @@ pub fn Pattern.measured_equations(self, cell: Cell, constraints: Constraints) ->
 pub data Prediction { sine_squared: F64, slopes: Row }
 
 pub fn Pattern.prediction(self, line: Line, cell: Cell, constraints: Constraints) -> Prediction {
-  sine_squared = @dual_metric(cell).sine_squared(line)
+  sine_squared = sloped_metric_of(cell, @wavelength).sine_squared(line)
   Prediction {
     sine_squared: sine_squared.v,
     slopes: slopes_along(constraints.directions(), sine_squared),
@@ -179,59 +171,4 @@ pub fn slopes_along(directions: [Cell], quantity: Sloped) -> Row {
   var slopes = zeros
   for i, direction in directions { slopes[i] = slope_along(direction, quantity) }
   slopes
-}
-
-// The coefficients of sin²θ as a quadratic form in h, k and l: the reciprocal metric, times λ²/4.
-pub data Metric<T: Elementary> { hh: T, kk: T, ll: T, kl: T, lh: T, hk: T }
-
-pub fn Pattern.metric(self, cell: Cell) -> Metric<F64> {
-  metric_of(parameters_of(cell), @wavelength)
-}
-
-// How the metric's coefficients change, for a relative change in the cell along each direction.
-pub fn Pattern.tangents(self, cell: Cell, directions: [Cell]) -> List<[F64; 6]> {
-  claim result.size == directions.size
-
-  Metric { hh, kk, ll, kl, lh, hk } = @dual_metric(cell)
-  directions.map(direction => {
-    var tangent = [0.0; 6]
-    for i, term in [hh, kk, ll, kl, lh, hk] { tangent[i] = slope_along(direction, term) }
-    tangent
-  })
-}
-
-// The metric, with its derivatives with respect to a relative change in each parameter.
-fn Pattern.dual_metric(self, cell: Cell) -> Metric<Sloped> {
-  metric_of(sloped_parameters_of(cell), @wavelength)
-}
-
-fn metric_of<T: Elementary>(parameters: [T; 6], wavelength: F64) -> Metric<T> {
-  [a, b, c, alpha, beta, gamma] = parameters
-  (sin_alpha, sin_beta, sin_gamma) = (sine_of(alpha), sine_of(beta), sine_of(gamma))
-
-  sines = half_angle_sines(alpha, beta, gamma)
-  HalfAngleSines { p, q, r, s } = sines
-  fullness = sines.product(times: 4.0)  // This is (V / abc)².
-
-  (x, y, z) = (0.5 * wavelength / a, 0.5 * wavelength / b, 0.5 * wavelength / c)
-  Metric {
-    hh: x * x * sin_alpha * sin_alpha / fullness,
-    kk: y * y * sin_beta * sin_beta / fullness,
-    ll: z * z * sin_gamma * sin_gamma / fullness,
-    kl: 2.0 * y * z * (q * r - p * s) / fullness,
-    lh: 2.0 * z * x * (r * p - q * s) / fullness,
-    hk: 2.0 * x * y * (p * q - r * s) / fullness,
-  }
-}
-
-// Returns a line's Bragg 2θ in degrees, or none if its planes are too close together to diffract.
-// Exactly 0° and 180° are left out too, since the angle has no derivative there.
-pub fn Metric.two_theta(self, line: Line) -> T? {
-  sine = @sine_squared(line).sqrt()
-  if 0.0 < sine.real() < 1.0 { sine.asin() * (360.0 / pi) } else { none }
-}
-
-fn Metric.sine_squared(self, line: Line) -> T {
-  (h, k, l) = (F64(line.h), F64(line.k), F64(line.l))
-  @hh * (h * h) + @kk * (k * k) + @ll * (l * l) + @kl * (k * l) + @lh * (l * h) + @hk * (h * k)
 }

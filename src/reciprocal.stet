@@ -14,7 +14,9 @@ import ./alignment { Corrections }
 import ./cell { Cell }
 import ./constraints { Constraints }
 import ./least_squares { Problem, dot, scaled, zeros }
-import ./pattern { Line, Metric, Pattern, misfit_of }
+import ./line { Line }
+import ./metric { Metric, cell_with, tangents }
+import ./pattern { Pattern, misfit_of }
 
 // Newton's method usually needs fewer than 10 steps, but only trebles a sin²θ that's far too small.
 const most_steps = 200
@@ -110,7 +112,7 @@ fn Guess.misfit(self, pattern: Pattern) -> F64? {
 
 fn newton_step(guess: Guess, pattern: Pattern, constraints: Constraints) -> Move {
   directions = if guess.cell is some(cell) {
-    pattern.tangents(cell, constraints.directions())
+    tangents(cell, pattern.wavelength, constraints.directions())
   } else {
     directions_of(constraints)
   }
@@ -234,23 +236,4 @@ fn Guess.held_like(self, other: Guess, pattern: Pattern, constraints: Constraint
   cell = constraints.system.tie(constraints.hold(try cell_with(@metric, pattern.wavelength), fixed))
   if not cell.is_possible() { return none }
   Guess { metric: pattern.metric(cell), corrections: @corrections, cell }
-}
-
-// Inverts the metric's matrix. Only one that's positive definite is a cell's.
-fn cell_with(metric: Metric<F64>, wavelength: F64) -> Cell? {
-  Metric { hh, kk, ll, .. } = metric
-  (kl, lh, hk) = (0.5 * metric.kl, 0.5 * metric.lh, 0.5 * metric.hk)
-  (aa, bb, cc) = (kk * ll - kl * kl, ll * hh - lh * lh, hh * kk - hk * hk)
-  (bc, ca, ab) = (lh * hk - hh * kl, hk * kl - kk * lh, kl * lh - ll * hk)
-  determinant = hh * aa + hk * ab + lh * ca
-  if not (hh > 0.0 and cc > 0.0 and determinant > 0.0) { return none }
-
-  Cell {
-    a: 0.5 * wavelength * (aa / determinant).sqrt(),
-    b: 0.5 * wavelength * (bb / determinant).sqrt(),
-    c: 0.5 * wavelength * (cc / determinant).sqrt(),
-    alpha: (hh * determinant).sqrt().atan2(bc).to_degrees(),
-    beta: (kk * determinant).sqrt().atan2(ca).to_degrees(),
-    gamma: (ll * determinant).sqrt().atan2(ab).to_degrees(),
-  }
 }

@@ -49,13 +49,6 @@ test "with a correction refined, one minimum that's no cell's doesn't rule out a
   expect best_cell(pattern, tetragonal, cell_of(:tetragonal)) is :unknown
 }
 
-// Some of these metrics have an inverse that looks like a cell's, with a positive diagonal.
-test "a metric is a cell's only if it's positive definite" {
-  (diagonal, off_diagonal) = each((-1.0, -4.0), (-1.0, 4.0), (1.0, 4.0), (1.0, -4.0), (1.0, 2.0))
-  (hh, kl) = (diagonal, off_diagonal)
-  expect cell_with(Metric { hh, kk: hh, ll: hh, kl, lh: kl, hk: kl }, copper) is none
-}
-
 test "a search that jams against a very faint line doesn't say that there's no cell" {
   truth = cell_of(:tetragonal)
   faint = Line { ..exact_line(truth, 2, 0, 0), weight: 1e-20 }

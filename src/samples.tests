@@ -5,7 +5,7 @@ import random
 import ./alignment { Corrections }
 import ./cell { Cell, System }
 import ./constraints { Parameter }
-import ./pattern { Line }
+import ./line { Line }
 
 // The wavelength of Cu Kα1, in ångströms.
 pub const copper = 1.5405929

@@ -7,7 +7,8 @@ import math { pi }
 import ./convergence { EndedFit }
 import ./fit { Fit }
 import ./least_squares { zeros }
-import ./pattern { Line, Pattern }
+import ./line { Line }
+import ./pattern { Pattern }
 import ./refit { refit }
 import ./student
 
