@@ -22,7 +22,7 @@ const restraint = 1e-3
 
 // Returns a step that lowers the misfit by more than `margin`, if the curvature shows one.
 pub fn way_down(fit: Fit, margin: F64) -> Row? {
-  full_step = try newton_step(fit)
+  full_step = try curvature_step(fit)
   for fraction in [1.0, 0.1, 0.01] {
     step = scaled(full_step, fraction)
     if misfit_after(fit, step) is some(misfit) and misfit < fit.misfit - margin { return step }
@@ -34,7 +34,7 @@ pub fn way_down(fit: Fit, margin: F64) -> Row? {
 // Returns a step that lowers the misfit, if the curvature shows one. It costs more than `way_down`,
 // but can go much further along a narrow valley that bends.
 pub fn way_along(fit: Fit) -> Row? {
-  full_step = try newton_step(fit)
+  full_step = try curvature_step(fit)
 
   // If so short a step gains nothing, that's down to rounding and not to a bend.
   if full_step.all(amount => amount.abs() < nudge) {
@@ -84,8 +84,9 @@ pub fn is_running_off(fit: Fit, margin: F64) -> Bool {
   })
 }
 
-// Returns none if a nudge leaves the fit with no misfit.
-fn newton_step(fit: Fit) -> Row? {
+// Takes Newton's step where the misfit curves up, and a stride downhill where it doesn't. Returns
+// none if a nudge leaves the fit with no misfit.
+fn curvature_step(fit: Fit) -> Row? {
   gradient = try gradient_after(fit, zeros)
   var curvature = [zeros; 8]
   for i in 0..fit.unknowns() {

@@ -4,7 +4,7 @@ must only panic explicitly
 
 import math { pi }
 import extra/dual { Elementary }
-import ./cell { Cell }
+import ./cell { Cell, System }
 import ./geometry {
   HalfAngleSines, Sloped, half_angle_sines, parameters_of, sine_of, slope_along,
   sloped_parameters_of,
@@ -12,7 +12,10 @@ import ./geometry {
 import ./line { Line }
 
 // The coefficients of sin²θ as a quadratic form in h, k and l: the reciprocal metric, times λ²/4.
-pub data Metric<T: Elementary> { hh: T, kk: T, ll: T, kl: T, lh: T, hk: T }
+// The same six numbers also serve for a change in a metric.
+pub data Metric<T: Float + Elementary> { hh: T, kk: T, ll: T, kl: T, lh: T, hk: T }
+
+pub Metric is vector
 
 pub fn metric_of(cell: Cell, wavelength: F64) -> Metric<F64> {
   metric_from(parameters_of(cell), wavelength)
@@ -67,19 +70,34 @@ pub fn Metric.two_theta(self, line: Line) -> T? {
   if 0.0 < sine.real() < 1.0 { sine.asin() * (360.0 / pi) } else { none }
 }
 
+// This is linear in the metric, so for a change in one, it gives the change in the line's sin²θ.
 pub fn Metric.sine_squared(self, line: Line) -> T {
   (h, k, l) = (F64(line.h), F64(line.k), F64(line.l))
   @hh * (h * h) + @kk * (k * k) + @ll * (l * l) + @kl * (k * l) + @lh * (l * h) + @hk * (h * k)
 }
 
 // How the metric's coefficients change, for a relative change in the cell along each direction.
-pub fn tangents(cell: Cell, wavelength: F64, directions: [Cell]) -> List<[F64; 6]> {
+pub fn tangents(cell: Cell, wavelength: F64, directions: [Cell]) -> List<Metric<F64>> {
   claim result.size == directions.size
 
-  Metric { hh, kk, ll, kl, lh, hk } = sloped_metric_of(cell, wavelength)
-  directions.map(direction => {
-    var tangent = [0.0; 6]
-    for i, term in [hh, kk, ll, kl, lh, hk] { tangent[i] = slope_along(direction, term) }
-    tangent
+  metric = sloped_metric_of(cell, wavelength)
+  directions.map(direction => Metric {
+    hh: slope_along(direction, metric.hh),
+    kk: slope_along(direction, metric.kk),
+    ll: slope_along(direction, metric.ll),
+    kl: slope_along(direction, metric.kl),
+    lh: slope_along(direction, metric.lh),
+    hk: slope_along(direction, metric.hk),
+  })
+}
+
+// The ways in which a metric may move, if it isn't kept to a curved surface. Its coefficients are
+// tied as the cell's parameters are, but γ = 120° ties hk to hh too.
+pub fn flat_directions(system: System, directions: [Cell]) -> List<Metric<F64>> {
+  claim result.size == directions.size
+
+  directions.map(along => {
+    hk = if system == :hexagonal { along.a } else { along.gamma }
+    Metric { hh: along.a, kk: along.b, ll: along.c, kl: along.alpha, lh: along.beta, hk }
   })
 }

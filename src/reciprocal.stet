@@ -15,7 +15,7 @@ import ./cell { Cell }
 import ./constraints { Constraints }
 import ./least_squares { Problem, dot, scaled, zeros }
 import ./line { Line }
-import ./metric { Metric, cell_with, tangents }
+import ./metric { Metric, cell_with, flat_directions, tangents }
 import ./pattern { Pattern, misfit_of }
 
 // Newton's method usually needs fewer than 10 steps, but only trebles a sin²θ that's far too small.
@@ -27,9 +27,6 @@ const most_halvings = 60
 // At the minimum, Newton's step moves no line by this much of its way to 0° or 180°.
 const negligible_shift = 1e-3
 
-// A number for each of the metric's six coefficients.
-type Terms = [F64; 6]
-
 // The answer is `:unknown` if the search jams against a very faint line's limit of 0° or 180°, or
 // if a correction is refined and the minimum that it finds is no cell's.
 pub type BestCell = found(Cell, Corrections) | no_such_cell | unknown
@@ -37,7 +34,7 @@ pub type BestCell = found(Cell, Corrections) | no_such_cell | unknown
 // Where the search stands, and a step from there. A guess has its cell only on a curved surface.
 // Otherwise the search may pass through metrics that are no cell's.
 type Guess { metric: Metric<F64>, corrections: Corrections, cell: Cell? = none }
-type Move { metric: Terms, corrections: Corrections }
+type Change { metric: Metric<F64>, corrections: Corrections }
 
 // `start` has to have the system's ties, and a misfit.
 pub fn best_cell(pattern: Pattern, constraints: Constraints, start: Cell) -> BestCell {
@@ -73,7 +70,7 @@ fn minimum_from(first: Guess, pattern: Pattern, constraints: Constraints) -> Gue
 }
 
 fn is_minimum(guess: Guess, pattern: Pattern, constraints: Constraints) -> Bool {
-  next = guess.moved(newton_step(guess, pattern, constraints), 1.0)
+  next = guess.moved(step_in_metric(guess, pattern, constraints), 1.0)
   pattern.lines.all(line => {
     if not line.is_fitted() { return true }
     guess.metric.two_theta(line) is some(angle)
@@ -85,7 +82,7 @@ fn is_minimum(guess: Guess, pattern: Pattern, constraints: Constraints) -> Bool 
 // Takes as much of Newton's step as lowers the misfit, or returns none if none of it does.
 fn improved(guess: Guess, pattern: Pattern, constraints: Constraints) -> Guess? {
   misfit = guess.misfit(pattern) else panic("the search only moves to metrics with a misfit")
-  step = newton_step(guess, pattern, constraints)
+  step = step_in_metric(guess, pattern, constraints)
   var fraction = 1.0
   for _ in 0..most_halvings {
     moved = guess.moved(step, fraction).held_like(guess, pattern, constraints)
@@ -97,7 +94,7 @@ fn improved(guess: Guess, pattern: Pattern, constraints: Constraints) -> Guess? 
     // A correction or a curved surface bends the valley that a heavy line makes, so a long step
     // climbs its side. A second step comes back down, where halving alone would crawl.
     if pattern.alignment.unknowns() > 0 or guess.cell is not none {
-      second = newton_step(next, pattern, constraints)
+      second = step_in_metric(next, pattern, constraints)
       further = next.moved(second, 1.0).held_like(guess, pattern, constraints) else continue
       if further.misfit(pattern) is some(again) and again < misfit { return further }
     }
@@ -110,11 +107,12 @@ fn Guess.misfit(self, pattern: Pattern) -> F64? {
   misfit_of(@metric, pattern.alignment.shift(@corrections), pattern.lines)
 }
 
-fn newton_step(guess: Guess, pattern: Pattern, constraints: Constraints) -> Move {
+// Newton's step, for a guess that has a misfit.
+fn step_in_metric(guess: Guess, pattern: Pattern, constraints: Constraints) -> Change {
   directions = if guess.cell is some(cell) {
     tangents(cell, pattern.wavelength, constraints.directions())
   } else {
-    directions_of(constraints)
+    flat_directions(constraints.system, constraints.directions())
   }
 
   shift = pattern.alignment.shift(guess.corrections)
@@ -134,7 +132,7 @@ fn newton_step(guess: Guess, pattern: Pattern, constraints: Constraints) -> Move
     scale = (line.weight * curvature).sqrt()
     var coefficients = zeros
     for i, direction in directions {
-      coefficients[i] = scale * slope * dot(direction, terms_of(line))
+      coefficients[i] = scale * slope * direction.sine_squared(line)
     }
 
     pattern.alignment.put_slopes(edit coefficients, directions.size, degrees, scale * (pi / 180.0))
@@ -142,12 +140,9 @@ fn newton_step(guess: Guess, pattern: Pattern, constraints: Constraints) -> Move
   }
 
   amounts = problem.solve(0.0)
-  var step = [0.0; 6]
-  for i, direction in directions {
-    for j in 0..6 { step[j] += amounts[i] * direction[j] }
-  }
-
-  Move { metric: step, corrections: pattern.alignment.spread(amounts, directions.size) }
+  var step = Metric { hh: 0.0, kk: 0.0, ll: 0.0, kl: 0.0, lh: 0.0, hk: 0.0 }
+  for i, direction in directions { step += direction * amounts[i] }
+  Change { metric: step, corrections: pattern.alignment.spread(amounts, directions.size) }
 }
 
 // Whether the fitted lines could fix every free parameter, whatever their weights. Where it can, it
@@ -158,7 +153,7 @@ pub fn can_determine(pattern: Pattern, constraints: Constraints, start: Cell) ->
 
   if constraints.is_curved() { return slopes_determine(pattern, constraints, start) }
 
-  directions = directions_of(constraints)
+  directions = flat_directions(constraints.system, constraints.directions())
   corrections = pattern.alignment.unknowns()
   metric: Metric<F64>? = if corrections > 0 { pattern.metric(start) } else { none }
 
@@ -167,10 +162,9 @@ pub fn can_determine(pattern: Pattern, constraints: Constraints, start: Cell) ->
     if not line.is_fitted() { continue }
 
     // Each line is scaled alike, or one with high indices would make the others look like rounding.
-    terms = terms_of(line)
-    size = terms[0] + terms[1] + terms[2]
+    size = F64(line.h).powi(2) + F64(line.k).powi(2) + F64(line.l).powi(2)
     var coefficients = zeros
-    for i, direction in directions { coefficients[i] = dot(direction, terms) / size }
+    for i, direction in directions { coefficients[i] = direction.sine_squared(line) / size }
     if metric is some(known) {
       // A correction's slopes are converted to sin²θ, with the metric's size as the unit.
       bragg = known.two_theta(line) else panic("a cell with a misfit gives each line an angle")
@@ -200,33 +194,11 @@ fn slopes_determine(pattern: Pattern, constraints: Constraints, start: Cell) -> 
   false
 }
 
-// What each of the metric's coefficients is multiplied by, in a line's sin²θ.
-fn terms_of(line: Line) -> Terms {
-  (h, k, l) = (F64(line.h), F64(line.k), F64(line.l))
-  [h * h, k * k, l * l, k * l, l * h, h * k]
-}
-
-// The metric's coefficients are tied as the cell's parameters are, but γ = 120° ties hk to hh too.
-fn directions_of(constraints: Constraints) -> List<Terms> {
-  claim result.size <= 6
-
-  constraints.directions().map(along => {
-    hk = if constraints.system == :hexagonal { along.a } else { along.gamma }
-    [along.a, along.b, along.c, along.alpha, along.beta, hk]
-  })
-}
-
-fn Guess.moved(self, step: Move, fraction: F64) -> Guess {
-  metric = Metric {
-    hh: @metric.hh + fraction * step.metric[0],
-    kk: @metric.kk + fraction * step.metric[1],
-    ll: @metric.ll + fraction * step.metric[2],
-    kl: @metric.kl + fraction * step.metric[3],
-    lh: @metric.lh + fraction * step.metric[4],
-    hk: @metric.hk + fraction * step.metric[5],
+fn Guess.moved(self, step: Change, fraction: F64) -> Guess {
+  Guess {
+    metric: @metric + step.metric * fraction,
+    corrections: @corrections + step.corrections * fraction,
   }
-
-  Guess { metric, corrections: @corrections + step.corrections * fraction }
 }
 
 // If `other` is on a curved surface, brings this guess back to it, by giving its cell the same held
