@@ -10,6 +10,7 @@ must only panic explicitly
 import ./src/alignment as alignments { keeps_held }
 import ./src/cell as cells { has_symmetry }
 import ./src/constraints as constraining { Constraints, agree_on }
+import ./src/determinacy { can_determine }
 import ./src/errors { standard_errors }
 import ./src/fit as fits { Fit, is_descent, state_after }
 import ./src/input
@@ -17,7 +18,6 @@ import ./src/line as measured
 import ./src/marquardt
 import ./src/outliers as screening
 import ./src/pattern
-import ./src/reciprocal
 import ./src/volume as volumes
 
 pub type Cell = cells.Cell
@@ -215,7 +215,7 @@ pub fn refine(
 
   constraints = Constraints { system, held: copy held }
   unrefined = input.checked_fit(constraints, start, wavelength, lines, alignment)
-  if not reciprocal.can_determine(unrefined.pattern, constraints, start) { fail :undetermined }
+  if not can_determine(unrefined.pattern, constraints, start) { fail :undetermined }
   if not unrefined.linearized().problem.is_determined() { fail :undetermined }
 
   outliers: List<Size> = if options.reject_outliers { screening.find(unrefined) } else { [] }

@@ -9,10 +9,10 @@ import ./alignment { Corrections }
 import ./cell { Cell, zero }
 import ./constraints { Constraints }
 import ./curvature
+import ./determinacy { can_determine }
 import ./fit { Fit }
 import ./least_squares { Problem, dot, scaled }
 import ./pattern { Equation }
-import ./reciprocal { can_determine }
 
 // A relative change in the angles. It's uneven, since a symmetric one could run along a fold.
 const tilt = Cell { ..zero, alpha: 1.0, beta: 0.7, gamma: 0.4 }

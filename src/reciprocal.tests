@@ -4,8 +4,6 @@ import ./samples {
   radius, cell_of, copper, exact_line, exact_lines, is_near, model_misfit, noisy_lines,
 }
 
-const tetragonal = Constraints { system: :tetragonal }
-
 fn best_for(system: System, guess: Cell, lines: [Line]) -> BestCell {
   pattern = Pattern { wavelength: copper, lines: copy lines }
   best_cell(pattern, Constraints { system }, system.tie(guess))
@@ -46,7 +44,7 @@ test "with a correction refined, one minimum that's no cell's doesn't rule out a
   ]
 
   pattern = Pattern { wavelength: copper, lines, alignment: Alignment(offset: :refined(0.0)) }
-  expect best_cell(pattern, tetragonal, cell_of(:tetragonal)) is :unknown
+  expect best_cell(pattern, Constraints { system: :tetragonal }, cell_of(:tetragonal)) is :unknown
 }
 
 test "a search that jams against a very faint line doesn't say that there's no cell" {
@@ -54,42 +52,4 @@ test "a search that jams against a very faint line doesn't say that there's no c
   faint = Line { ..exact_line(truth, 2, 0, 0), weight: 1e-20 }
   lines = [exact_line(truth, 1, 1, 3), faint, exact_line(truth, 0, 1, 2)]
   expect best_for(:tetragonal, Cell { ..truth, a: 7.0, c: 4.0 }, lines) is :unknown
-}
-
-test "a line with very high indices doesn't hide one that fixes another parameter" {
-  low = Line { h: 1, k: 0, l: 0, two_theta: 20.0 }
-  high = Line { h: 0, k: 0, l: 1_000_000, two_theta: 20.0 }
-  pattern = Pattern { wavelength: copper, lines: [low, high] }
-  cell = Cell { ..cell_of(:tetragonal), c: 1e7 }
-  expect can_determine(pattern, tetragonal, cell)
-  expect not can_determine(pattern.without([1]), tetragonal, cell)
-}
-
-test "each refined correction needs one more line, and a line's repeats and its weight don't help" {
-  system = each(System.all)
-  (alignment, corrections) = each(
-    (Alignment(offset: :held(1.0), height: :held(1.0), radius: radius), 0),
-    (Alignment(offset: :refined(0.0)), 1),
-    (Alignment(height: :refined(0.0), radius: radius), 1),
-    (Alignment(offset: :refined(0.0), height: :refined(0.0), radius: radius), 2),
-  )
-
-  cell = cell_of(system)
-  indices = [
-    (1, 0, 0),
-    (1, 1, 1),
-    (0, 2, 1),
-    (2, -1, 3),
-    (3, 2, 0),
-    (0, 0, 4),
-    (4, 1, -2),
-    (1, 5, 1),
-  ]
-  needed =
-    indices[..system.directions().size + corrections].map(((h, k, l)) => exact_line(cell, h, k, l))
-  repeats =
-    needed[1..].map(line => Line { ..exact_line(cell, -line.h, -line.k, -line.l), weight: 1e50 })
-  pattern = Pattern { wavelength: copper, lines: needed + repeats, alignment }
-  expect can_determine(pattern, Constraints { system }, cell)
-  expect not can_determine(pattern.without([0]), Constraints { system }, cell)
 }

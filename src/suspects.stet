@@ -3,12 +3,12 @@
 must only panic explicitly
 
 import ./convergence { EndedFit }
+import ./determinacy { can_determine }
 import ./equations { Linearized, problem_of }
 import ./fit { Fit }
 import ./fold
 import ./least_squares { Row, Unknowns, dot }
 import ./pattern { Equation, Pattern }
-import ./reciprocal { can_determine }
 import ./refit { fits_only_others, refit }
 import ./verdict { is_significant }
 

@@ -1,0 +1,67 @@
+// Decides whether a pattern's lines fix every free parameter.
+
+must only panic explicitly
+
+import math { pi }
+import ./cell { Cell }
+import ./constraints { Constraints }
+import ./least_squares { Problem, scaled, zeros }
+import ./metric { Metric, flat_directions }
+import ./pattern { Pattern }
+
+// Whether the fitted lines could fix every free parameter, whatever their weights. Where it can, it
+// judges the cell's own by the indices alone, so that the rounding in a nearly flat cell can't
+// mislead it. `start` has to have a misfit.
+pub fn can_determine(pattern: Pattern, constraints: Constraints, start: Cell) -> Bool {
+  claim if result { pattern.lines.any(line => line.weight > 0.0) }
+
+  if constraints.is_curved() {
+    slopes_determine(pattern, constraints, start)
+  } else {
+    indices_determine(pattern, constraints, start)
+  }
+}
+
+fn indices_determine(pattern: Pattern, constraints: Constraints, start: Cell) -> Bool {
+  claim if result { pattern.lines.any(line => line.weight > 0.0) }
+
+  directions = flat_directions(constraints.system, constraints.directions())
+  corrections = pattern.alignment.unknowns()
+  metric: Metric<F64>? = if corrections > 0 { pattern.metric(start) } else { none }
+
+  var problem = Problem.new(directions.size + corrections)
+  for line in pattern.lines {
+    if not line.is_fitted() { continue }
+
+    // Each line is scaled alike, or one with high indices would make the others look like rounding.
+    size = F64(line.h).powi(2) + F64(line.k).powi(2) + F64(line.l).powi(2)
+    var coefficients = zeros
+    for i, direction in directions { coefficients[i] = direction.sine_squared(line) / size }
+    if metric is some(known) {
+      // A correction's slopes are converted to sin²θ, with the metric's size as the unit.
+      bragg = known.two_theta(line) else panic("a cell with a misfit gives each line an angle")
+      per_degree = 0.5 * bragg.to_radians().sin() * (pi / 180.0)
+      scale = per_degree / (size * (known.hh + known.kk + known.ll))
+      pattern.alignment.put_slopes(edit coefficients, directions.size, bragg, scale)
+    }
+
+    problem.add(coefficients, 0.0)
+    if problem.is_determined() { return true }
+  }
+
+  false
+}
+
+// If the metrics that are allowed lie on a curved surface, the indices aren't enough to go by. A
+// slope can also be mere rounding, as β's is for 0 k 0, with no other free parameter to show it up.
+fn slopes_determine(pattern: Pattern, constraints: Constraints, start: Cell) -> Bool {
+  claim if result { pattern.lines.any(line => line.weight > 0.0) }
+
+  var problem = Problem.new(constraints.directions().size + pattern.alignment.unknowns())
+  for equation in pattern.equations(start, pattern.alignment.given(), constraints) {
+    problem.add(scaled(equation.slopes, 1.0 / equation.sensitivity()), 0.0)
+    if problem.is_determined(unit: 1.0) { return true }
+  }
+
+  false
+}
