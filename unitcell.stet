@@ -12,7 +12,7 @@ import ./src/cell as cells { has_symmetry }
 import ./src/constraints as constraining { Constraints, agree_on }
 import ./src/determinacy { can_determine }
 import ./src/errors { standard_errors }
-import ./src/fit as fits { Fit, is_descent, state_after }
+import ./src/fit as fits { is_descent, state_after }
 import ./src/input
 import ./src/line as measured
 import ./src/marquardt

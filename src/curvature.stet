@@ -8,6 +8,7 @@ must only panic explicitly
 
 import ./alignment { Corrections }
 import ./cell { Cell }
+import ./equations { equations_of }
 import ./fit { Fit }
 import ./least_squares { Problem, Row, dot, scaled, zeros }
 
@@ -57,7 +58,7 @@ pub fn way_along(fit: Fit) -> Row? {
 fn toward_floor(fit: Fit, step: Row) -> Row {
   (cell, corrections) = moved(fit, step)
   var problem = Problem.new(fit.unknowns()), steepest = 0.0
-  for equation in fit.pattern.equations(cell, corrections, fit.constraints) {
+  for equation in equations_of(fit.pattern, cell, corrections, fit.constraints) {
     problem.add(equation.slopes, equation.residual)
     steepest = max(steepest, equation.sensitivity())
   }
@@ -124,7 +125,7 @@ fn gradient_after(fit: Fit, step: Row) -> Row? {
 
   (cell, corrections) = moved(fit, step)
   var gradient = zeros
-  for equation in fit.pattern.equations(cell, corrections, fit.constraints) {
+  for equation in equations_of(fit.pattern, cell, corrections, fit.constraints) {
     for j in 0..8 { gradient[j] -= equation.slopes[j] * equation.residual }
   }
 

@@ -5,6 +5,7 @@ must only panic explicitly
 import math { pi }
 import ./cell { Cell }
 import ./constraints { Constraints }
+import ./equations { equations_of }
 import ./least_squares { Problem, scaled, zeros }
 import ./metric { Metric, flat_directions }
 import ./pattern { Pattern }
@@ -58,7 +59,7 @@ fn slopes_determine(pattern: Pattern, constraints: Constraints, start: Cell) -> 
   claim if result { pattern.lines.any(line => line.weight > 0.0) }
 
   var problem = Problem.new(constraints.directions().size + pattern.alignment.unknowns())
-  for equation in pattern.equations(start, pattern.alignment.given(), constraints) {
+  for equation in equations_of(pattern, start, pattern.alignment.given(), constraints) {
     problem.add(scaled(equation.slopes, 1.0 / equation.sensitivity()), 0.0)
     if problem.is_determined(unit: 1.0) { return true }
   }

@@ -5,7 +5,7 @@ must only panic explicitly
 import ./alignment { Corrections, keeps_held }
 import ./cell { Cell, has_symmetry, spread_along }
 import ./constraints { Constraints, agree_on }
-import ./equations { Linearized }
+import ./equations { Linearized, equations_of }
 import ./least_squares { Row, Unknowns }
 import ./line { are_finite }
 import ./pattern { Pattern }
@@ -110,7 +110,7 @@ pub fn Fit.scaled_by_scatter(self, variance: F64) -> F64 {
 
 // The linear problem that stands for the fit near its present cell.
 pub fn Fit.linearized(self) -> Linearized {
-  Linearized.of(@pattern.equations(@cell, @corrections, @constraints), @unknowns())
+  Linearized.of(equations_of(@pattern, @cell, @corrections, @constraints), @unknowns())
 }
 
 // A cell on trial. It has no misfit if it's impossible, or gives a fitted line no angle.

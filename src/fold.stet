@@ -10,9 +10,9 @@ import ./cell { Cell, zero }
 import ./constraints { Constraints }
 import ./curvature
 import ./determinacy { can_determine }
+import ./equations { Equation, equations_of }
 import ./fit { Fit }
 import ./least_squares { Problem, dot, scaled }
-import ./pattern { Equation }
 
 // A relative change in the angles. It's uneven, since a symmetric one could run along a fold.
 const tilt = Cell { ..zero, alpha: 1.0, beta: 0.7, gamma: 0.4 }
@@ -96,5 +96,5 @@ fn equations_after(fit: Fit, change: Cell) -> List<Equation>? {
   constraints = fit.constraints
   cell = constraints.system.tie(constraints.hold(fit.cell + fit.cell * change, fit.start))
   if not cell.is_possible() or fit.pattern.misfit(cell, fit.corrections) is none { return none }
-  fit.pattern.equations(cell, fit.corrections, constraints)
+  equations_of(fit.pattern, cell, fit.corrections, constraints)
 }

@@ -3,7 +3,7 @@
 must only panic explicitly
 
 import ./alignment { Alignment }
-import ./cell { Cell, has_symmetry, is_length }
+import ./cell { Cell, is_length }
 import ./constraints { Constraints }
 import ./fit { Fit }
 import ./line { Line }

@@ -13,8 +13,7 @@ import math { pi }
 import ./alignment { Corrections }
 import ./cell { Cell }
 import ./constraints { Constraints }
-import ./least_squares { Problem, dot, scaled, zeros }
-import ./line { Line }
+import ./least_squares { Problem, zeros }
 import ./metric { Metric, cell_with, flat_directions, tangents }
 import ./pattern { Pattern, misfit_of }
 

@@ -1,8 +1,7 @@
 import ./alignment { Alignment }
 import ./cell { System }
-import ./samples {
-  radius, cell_of, copper, exact_line, exact_lines, is_near, model_misfit, noisy_lines,
-}
+import ./samples { cell_of, copper, exact_line, exact_lines, is_near, model_misfit, noisy_lines }
+import ./line { Line }
 
 fn best_for(system: System, guess: Cell, lines: [Line]) -> BestCell {
   pattern = Pattern { wavelength: copper, lines: copy lines }

@@ -4,11 +4,11 @@ must only panic explicitly
 
 import ./convergence { EndedFit }
 import ./determinacy { can_determine }
-import ./equations { Linearized, problem_of }
+import ./equations { Equation, Linearized, measured_equations_of, problem_of }
 import ./fit { Fit }
 import ./fold
 import ./least_squares { Row, Unknowns, dot }
-import ./pattern { Equation, Pattern }
+import ./pattern { Pattern }
 import ./refit { fits_only_others, refit }
 import ./verdict { is_significant }
 
@@ -71,8 +71,8 @@ fn survey_by(linearized: Linearized, fit: Fit) -> Survey {
 pub fn rivals_in(fit: Fit) -> List<Size> {
   claim every rival in result { fit.pattern.has_fitted_line(rival) }
 
-  linearized =
-    Linearized.of(fit.pattern.measured_equations(fit.start, fit.constraints), fit.unknowns())
+  equations = measured_equations_of(fit.pattern, fit.start, fit.constraints)
+  linearized = Linearized.of(equations, fit.unknowns())
   step = linearized.problem.solve(0.0)
   misfit =
     linearized.equations.sum(equation => (equation.residual - dot(equation.slopes, step)).powi(2))

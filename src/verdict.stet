@@ -5,6 +5,7 @@ must only panic explicitly
 
 import math { pi }
 import ./convergence { EndedFit }
+import ./equations { prediction_of }
 import ./fit { Fit }
 import ./least_squares { zeros }
 import ./line { Line }
@@ -93,7 +94,7 @@ fn miss_of(line: Line, rest: EndedFit) -> F64 {
 // no angle.
 fn deviation(line: Line, rest: EndedFit) -> F64 {
   (fit, problem) = (rest.fit, rest.linearized.problem)
-  prediction = fit.pattern.prediction(line, fit.cell, fit.constraints)
+  prediction = prediction_of(fit.pattern, line, fit.cell, fit.constraints)
   nearest = prediction.sine_squared.clamp(0.0, 1.0).sqrt().asin()
   bragg = 2.0 * nearest.to_degrees()
 

@@ -2,12 +2,12 @@
 
 must only panic explicitly
 
-import extra/dual { Dual, Elementary }
+import extra/dual { Elementary }
 import ./cell { Cell }
 import ./constraints { Constraints }
+import ./equations { slopes_along }
 import ./geometry { half_angle_sines, parameters_of, sloped_parameters_of }
 import ./least_squares { Row }
-import ./pattern { slopes_along }
 
 // In the cube of the unit of length.
 pub fn volume(cell: Cell) -> F64 { volume_of(parameters_of(cell)) }

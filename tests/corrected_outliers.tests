@@ -1,8 +1,8 @@
 // The search for outliers, when a correction is refined.
 
 import random
-import ../src/samples { cell_of, copper, exact_line, exact_lines, misaligned, noisy_lines, radius }
-import ../unitcell { Alignment, Corrections, Line, Options, System, refine }
+import ../src/samples { cell_of, copper, exact_line, misaligned, noisy_lines, radius }
+import ../unitcell { Alignment, Corrections, Line, Options, refine }
 
 const keep_all = Options { reject_outliers: false }
 
