@@ -4,7 +4,6 @@ must only panic explicitly
 
 import math { pi }
 import ./cell { is_length }
-import ./least_squares { Row }
 
 const most_offset = 10.0
 
@@ -105,33 +104,11 @@ internal fn Alignment.hold(self, corrections: Corrections) -> Corrections {
   }
 }
 
-// How many corrections are refined. In a row, they follow the cell's unknowns, from position
-// `first`. The offset's unknown is in radians and the height's in radii, which makes their slopes
-// like the cell's in size, whatever the unit of length.
+// How many corrections are refined.
 internal fn Alignment.unknowns(self) -> Int {
   claim 0 <= result <= 2
 
   (if @offset is :refined(_) { 1 } else { 0 }) + (if @height is :refined(_) { 1 } else { 0 })
-}
-
-// Sets the slopes of a line's calculated 2θ, times `scale`, for the corrections that are refined.
-internal fn Alignment.put_slopes(self, edit slopes: Row, first: Int, bragg: F64, scale: F64) {
-  require 0 <= first <= 6
-
-  if @offset is :refined(_) { slopes[first] = scale * (180.0 / pi) }
-  if @height is :refined(_) {
-    slopes[first + @unknowns() - 1] = scale * (360.0 / pi) * theta_of(bragg).cos()
-  }
-}
-
-// Converts the amounts for those unknowns to the corrections' own units. One that's held gets 0.
-internal fn Alignment.spread(self, amounts: Row, first: Int) -> Corrections {
-  require 0 <= first <= 6
-
-  Corrections {
-    offset: if @offset is :refined(_) { amounts[first].to_degrees() } else { 0.0 },
-    height: if @height is :refined(_) { amounts[first + @unknowns() - 1] * @radius } else { 0.0 },
-  }
 }
 
 // The corrections in degrees. They move a line from its Bragg 2θ by offset + lift × cos θ.
@@ -160,4 +137,4 @@ internal fn Shift.stretch(self, bragg: F64) -> F64 {
 }
 
 // Converts 2θ in degrees to θ in radians.
-fn theta_of(two_theta: F64) -> F64 { two_theta * (pi / 360.0) }
+pub fn theta_of(two_theta: F64) -> F64 { two_theta * (pi / 360.0) }

@@ -4,6 +4,7 @@ must only panic explicitly
 
 import math { pi }
 import ./cell { Cell }
+import ./columns { Columns }
 import ./constraints { Constraints }
 import ./equations { equations_of }
 import ./least_squares { Problem, scaled, zeros }
@@ -26,11 +27,11 @@ pub fn can_determine(pattern: Pattern, constraints: Constraints, start: Cell) ->
 fn indices_determine(pattern: Pattern, constraints: Constraints, start: Cell) -> Bool {
   claim if result { pattern.lines.any(line => line.weight > 0.0) }
 
-  directions = flat_directions(constraints.system, constraints.directions())
-  corrections = pattern.alignment.unknowns()
-  metric: Metric<F64>? = if corrections > 0 { pattern.metric(start) } else { none }
+  columns = Columns(constraints, pattern.alignment)
+  directions = flat_directions(constraints.system, columns.directions)
+  metric: Metric<F64>? = if pattern.alignment.unknowns() > 0 { pattern.metric(start) } else { none }
 
-  var problem = Problem.new(directions.size + corrections)
+  var problem = Problem.new(columns.count())
   for line in pattern.lines {
     if not line.is_fitted() { continue }
 
@@ -43,7 +44,7 @@ fn indices_determine(pattern: Pattern, constraints: Constraints, start: Cell) ->
       bragg = known.two_theta(line) else panic("a cell with a misfit gives each line an angle")
       per_degree = 0.5 * bragg.to_radians().sin() * (pi / 180.0)
       scale = per_degree / (size * (known.hh + known.kk + known.ll))
-      pattern.alignment.put_slopes(edit coefficients, directions.size, bragg, scale)
+      columns.put_correction_slopes(edit coefficients, bragg, scale)
     }
 
     problem.add(coefficients, 0.0)
@@ -58,7 +59,7 @@ fn indices_determine(pattern: Pattern, constraints: Constraints, start: Cell) ->
 fn slopes_determine(pattern: Pattern, constraints: Constraints, start: Cell) -> Bool {
   claim if result { pattern.lines.any(line => line.weight > 0.0) }
 
-  var problem = Problem.new(constraints.directions().size + pattern.alignment.unknowns())
+  var problem = Problem.new(Columns(constraints, pattern.alignment).count())
   for equation in equations_of(pattern, start, pattern.alignment.given(), constraints) {
     problem.add(scaled(equation.slopes, 1.0 / equation.sensitivity()), 0.0)
     if problem.is_determined(unit: 1.0) { return true }

@@ -5,10 +5,10 @@ must only panic explicitly
 import math { pi }
 import ./alignment { Corrections }
 import ./cell { Cell }
+import ./columns { Columns }
 import ./constraints { Constraints }
-import ./geometry { Sloped, sine_of, slope_along }
-import ./least_squares { Problem, Row, Unknowns, zeros }
-import ./line { Line }
+import ./geometry { sine_of, slope_along }
+import ./least_squares { Problem, Row, Unknowns }
 import ./metric { sloped_metric_of }
 import ./pattern { Pattern }
 
@@ -21,9 +21,7 @@ pub data Equation { line: Size, slopes: Row, residual: F64, held_slopes: F64 = 0
 // that, since the held parameters go into its angle too.
 pub fn Equation.sensitivity(self) -> F64 { @slopes.sum(slope => slope.abs()) + @held_slopes }
 
-// Returns the fitted lines' equations, for a cell that has a misfit. There's a slope for each of
-// the cell's free parameters. It's with respect to a relative change, which makes the slopes alike
-// in size whatever the unit of length. Then there's one for each refined correction.
+// Returns the fitted lines' equations, for a cell that has a misfit.
 pub fn equations_of(
   pattern: Pattern,
   cell: Cell,
@@ -34,7 +32,7 @@ pub fn equations_of(
 
   metric = sloped_metric_of(cell, pattern.wavelength)
   shift = pattern.alignment.shift(corrections)
-  directions = constraints.directions()
+  columns = Columns(constraints, pattern.alignment)
   held_directions = constraints.held_directions()
 
   var equations = List<Equation>()
@@ -44,10 +42,8 @@ pub fn equations_of(
     angle = metric.two_theta(line) else panic("a cell with a misfit gives each line an angle")
     scale = line.weight.sqrt()
     stretched = scale * shift.stretch(angle.v)
-    var slopes = zeros
-    for i, direction in directions { slopes[i] = stretched * slope_along(direction, angle) }
-
-    pattern.alignment.put_slopes(edit slopes, directions.size, angle.v, scale)
+    var slopes = columns.cell_slopes(angle, stretched)
+    columns.put_correction_slopes(edit slopes, angle.v, scale)
     equations.push(Equation {
       line: position,
       slopes,
@@ -71,7 +67,7 @@ pub fn measured_equations_of(
 
   metric = sloped_metric_of(cell, pattern.wavelength)
   shift = pattern.alignment.shift(pattern.alignment.given())
-  directions = constraints.directions()
+  columns = Columns(constraints, pattern.alignment)
 
   var equations = List<Equation>()
   for position, line in pattern.lines {
@@ -84,38 +80,12 @@ pub fn measured_equations_of(
     scale = line.weight.sqrt()
     to_degrees = shift.stretch(bragg) * (360.0 / pi) / sine_of(bragg)
     excess = (metric.sine_squared(line) - sine_of(0.5 * bragg).powi(2)) * (scale * to_degrees)
-    var slopes = slopes_along(directions, excess)
-    pattern.alignment.put_slopes(edit slopes, directions.size, bragg, scale)
+    var slopes = columns.cell_slopes(excess)
+    columns.put_correction_slopes(edit slopes, bragg, scale)
     equations.push(Equation { line: position, slopes, residual: -excess.v })
   }
 
   equations
-}
-
-// Where a cell puts a line, as sin²θ, with a slope for each of its free parameters. Unlike the
-// angle, that goes smoothly on past 1, where the line is out of reach.
-pub data Prediction { sine_squared: F64, slopes: Row }
-
-pub fn prediction_of(
-  pattern: Pattern,
-  line: Line,
-  cell: Cell,
-  constraints: Constraints,
-) -> Prediction {
-  sine_squared = sloped_metric_of(cell, pattern.wavelength).sine_squared(line)
-  Prediction {
-    sine_squared: sine_squared.v,
-    slopes: slopes_along(constraints.directions(), sine_squared),
-  }
-}
-
-// Turns a slope for each of the cell's six parameters into one for each direction.
-pub fn slopes_along(directions: [Cell], quantity: Sloped) -> Row {
-  require directions.size <= 6
-
-  var slopes = zeros
-  for i, direction in directions { slopes[i] = slope_along(direction, quantity) }
-  slopes
 }
 
 // Some lines' equations, and the least-squares problem that they make.

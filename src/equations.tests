@@ -1,4 +1,5 @@
 import ./cell { System }
+import ./line { Line }
 import ./samples { cell_of, copper, exact_lines, model_angle }
 
 test "slopes agree with the model's finite differences" {

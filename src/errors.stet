@@ -26,7 +26,7 @@ pub fn standard_errors(ended: EndedFit) -> Errors? {
   volume_error = if fit.constraints.directions().is_empty() {
     0.0
   } else {
-    volume(fit.cell) * standard_error(relative_slopes(fit.cell, fit.constraints), ended)
+    volume(fit.cell) * standard_error(relative_slopes(fit.cell, fit.columns()), ended)
   }
 
   (fractions, corrections) = fit.spread(relative)

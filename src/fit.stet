@@ -3,7 +3,8 @@
 must only panic explicitly
 
 import ./alignment { Corrections, keeps_held }
-import ./cell { Cell, has_symmetry, spread_along }
+import ./cell { Cell, has_symmetry }
+import ./columns { Columns }
 import ./constraints { Constraints, agree_on }
 import ./equations { Linearized, equations_of }
 import ./least_squares { Row, Unknowns }
@@ -86,15 +87,15 @@ pub fn Fit.restarted_without(self, left_out: [Size]) -> Fit {
     else panic("the lines that remain were within reach before")
 }
 
+pub fn Fit.columns(self) -> Columns { Columns(@constraints, @pattern.alignment) }
+
 // How many free parameters there are, counting the refined corrections.
-pub fn Fit.unknowns(self) -> Unknowns {
-  @constraints.directions().size + @pattern.alignment.unknowns()
-}
+pub fn Fit.unknowns(self) -> Unknowns { @columns().count() }
 
 // Splits an amount for each unknown into the cell's relative change and the corrections' own.
 pub fn Fit.spread(self, amounts: Row) -> (Cell, Corrections) {
-  directions = @constraints.directions()
-  (spread_along(directions, amounts), @pattern.alignment.spread(amounts, directions.size))
+  columns = @columns()
+  (columns.cell_part(amounts), columns.corrections_part(amounts))
 }
 
 // The degrees of freedom: how many more fitted lines there are than free parameters.

@@ -12,6 +12,7 @@ must only panic explicitly
 import math { pi }
 import ./alignment { Corrections }
 import ./cell { Cell }
+import ./columns { Columns }
 import ./constraints { Constraints }
 import ./least_squares { Problem, zeros }
 import ./metric { Metric, cell_with, flat_directions, tangents }
@@ -108,14 +109,15 @@ fn Guess.misfit(self, pattern: Pattern) -> F64? {
 
 // Newton's step, for a guess that has a misfit.
 fn step_in_metric(guess: Guess, pattern: Pattern, constraints: Constraints) -> Change {
+  columns = Columns(constraints, pattern.alignment)
   directions = if guess.cell is some(cell) {
-    tangents(cell, pattern.wavelength, constraints.directions())
+    tangents(cell, pattern.wavelength, columns.directions)
   } else {
-    flat_directions(constraints.system, constraints.directions())
+    flat_directions(constraints.system, columns.directions)
   }
 
   shift = pattern.alignment.shift(guess.corrections)
-  var problem = Problem.new(directions.size + pattern.alignment.unknowns())
+  var problem = Problem.new(columns.count())
   for line in pattern.lines {
     if not line.is_fitted() { continue }
     degrees =
@@ -134,14 +136,14 @@ fn step_in_metric(guess: Guess, pattern: Pattern, constraints: Constraints) -> C
       coefficients[i] = scale * slope * direction.sine_squared(line)
     }
 
-    pattern.alignment.put_slopes(edit coefficients, directions.size, degrees, scale * (pi / 180.0))
+    columns.put_correction_slopes(edit coefficients, degrees, scale * (pi / 180.0))
     problem.add(coefficients, scale * residual / curvature)
   }
 
   amounts = problem.solve(0.0)
   var step = Metric { hh: 0.0, kk: 0.0, ll: 0.0, kl: 0.0, lh: 0.0, hk: 0.0 }
   for i, direction in directions { step += direction * amounts[i] }
-  Change { metric: step, corrections: pattern.alignment.spread(amounts, directions.size) }
+  Change { metric: step, corrections: columns.corrections_part(amounts) }
 }
 
 fn Guess.moved(self, step: Change, fraction: F64) -> Guess {

@@ -5,10 +5,10 @@ must only panic explicitly
 
 import math { pi }
 import ./convergence { EndedFit }
-import ./equations { prediction_of }
 import ./fit { Fit }
 import ./least_squares { zeros }
 import ./line { Line }
+import ./metric { sloped_metric_of }
 import ./pattern { Pattern }
 import ./refit { refit }
 import ./student
@@ -94,13 +94,15 @@ fn miss_of(line: Line, rest: EndedFit) -> F64 {
 // no angle.
 fn deviation(line: Line, rest: EndedFit) -> F64 {
   (fit, problem) = (rest.fit, rest.linearized.problem)
-  prediction = prediction_of(fit.pattern, line, fit.cell, fit.constraints)
-  nearest = prediction.sine_squared.clamp(0.0, 1.0).sqrt().asin()
+  predicted = sloped_metric_of(fit.cell, fit.pattern.wavelength).sine_squared(line)
+  nearest = predicted.v.clamp(0.0, 1.0).sqrt().asin()
   bragg = 2.0 * nearest.to_degrees()
 
   shift = fit.pattern.alignment.shift(fit.corrections)
+  columns = fit.columns()
+  cell_slopes = columns.cell_slopes(predicted)
   var shift_slopes = zeros
-  fit.pattern.alignment.put_slopes(edit shift_slopes, fit.constraints.directions().size, bragg, 1.0)
+  columns.put_correction_slopes(edit shift_slopes, bragg, 1.0)
 
   // The corrections can take a reading past 0° or 180°, where sin²θ turns back. No cell could
   // explain the excess, so it's counted apart.
@@ -115,9 +117,9 @@ fn deviation(line: Line, rest: EndedFit) -> F64 {
   stretch = shift.stretch(bragg)
   var slopes = zeros
   for i, edit slope in slopes {
-    slope = stretch * prediction.slopes[i] + per_degree * shift_slopes[i]
+    slope = stretch * cell_slopes[i] + per_degree * shift_slopes[i]
   }
 
   variance = per_degree * per_degree / line.weight + problem.variance(slopes)
-  (measured.sin().powi(2) - prediction.sine_squared).abs() / variance.sqrt() + excess
+  (measured.sin().powi(2) - predicted.v).abs() / variance.sqrt() + excess
 }

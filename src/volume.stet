@@ -4,8 +4,7 @@ must only panic explicitly
 
 import extra/dual { Elementary }
 import ./cell { Cell }
-import ./constraints { Constraints }
-import ./equations { slopes_along }
+import ./columns { Columns }
 import ./geometry { half_angle_sines, parameters_of, sloped_parameters_of }
 import ./least_squares { Row }
 
@@ -13,11 +12,11 @@ import ./least_squares { Row }
 pub fn volume(cell: Cell) -> F64 { volume_of(parameters_of(cell)) }
 
 // The volume's relative change, for a relative change in each free parameter.
-pub fn relative_slopes(cell: Cell, constraints: Constraints) -> Row {
+pub fn relative_slopes(cell: Cell, columns: Columns) -> Row {
   // The lengths' own sizes would cancel, so they're left out, and can't overflow.
   shape = Cell { ..cell, a: 1.0, b: 1.0, c: 1.0 }
   size = volume_of(sloped_parameters_of(shape))
-  slopes_along(constraints.directions(), size / size.v)
+  columns.cell_slopes(size / size.v)
 }
 
 fn volume_of<T: Elementary>(parameters: [T; 6]) -> T {
