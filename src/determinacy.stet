@@ -2,13 +2,12 @@
 
 must only panic explicitly
 
-import math { pi }
 import ./cell { Cell }
 import ./columns { Columns }
 import ./constraints { Constraints }
 import ./equations { equations_of }
 import ./least_squares { Problem, scaled, zeros }
-import ./metric { Metric, flat_directions }
+import ./metric { Metric, flat_directions, sine_squared_per_degree }
 import ./pattern { Pattern }
 
 // Whether the fitted lines could fix every free parameter, whatever their weights. Where it can, it
@@ -42,7 +41,7 @@ fn indices_determine(pattern: Pattern, constraints: Constraints, start: Cell) ->
     if metric is some(known) {
       // A correction's slopes are converted to sin²θ, with the metric's size as the unit.
       bragg = known.two_theta(line) else panic("a cell with a misfit gives each line an angle")
-      per_degree = 0.5 * bragg.to_radians().sin() * (pi / 180.0)
+      per_degree = sine_squared_per_degree(bragg.to_radians())
       scale = per_degree / (size * (known.hh + known.kk + known.ll))
       columns.put_correction_slopes(edit coefficients, bragg, scale)
     }

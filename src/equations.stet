@@ -2,14 +2,13 @@
 
 must only panic explicitly
 
-import math { pi }
 import ./alignment { Corrections }
 import ./cell { Cell }
 import ./columns { Columns }
 import ./constraints { Constraints }
 import ./geometry { sine_of, slope_along }
 import ./least_squares { Problem, Row, Unknowns }
-import ./metric { sloped_metric_of }
+import ./metric { degrees_per_sine_squared, sloped_metric_of }
 import ./pattern { Pattern }
 
 // What one line asks of a small step: slopes · step = residual. Both sides are multiplied by the
@@ -78,7 +77,7 @@ pub fn measured_equations_of(
     for _ in 0..3 { bragg = shift.removed_from(line.two_theta, bragg) }
 
     scale = line.weight.sqrt()
-    to_degrees = shift.stretch(bragg) * (360.0 / pi) / sine_of(bragg)
+    to_degrees = degrees_per_sine_squared(bragg, shift.stretch(bragg))
     excess = (metric.sine_squared(line) - sine_of(0.5 * bragg).powi(2)) * (scale * to_degrees)
     var slopes = columns.cell_slopes(excess)
     columns.put_correction_slopes(edit slopes, bragg, scale)

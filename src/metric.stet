@@ -76,6 +76,14 @@ pub fn Metric.sine_squared(self, line: Line) -> T {
   @hh * (h * h) + @kk * (k * k) + @ll * (l * l) + @kl * (k * l) + @lh * (l * h) + @hk * (h * k)
 }
 
+// How far sin²θ moves for each degree that 2θ does, at a 2θ that's given in radians.
+pub fn sine_squared_per_degree(radians: F64) -> F64 { 0.5 * radians.sin() * (pi / 180.0) }
+
+// The inverse of that, for a 2θ in degrees, times `stretch`. Dividing would round differently.
+pub fn degrees_per_sine_squared(degrees: F64, stretch: F64) -> F64 {
+  stretch * (360.0 / pi) / sine_of(degrees)
+}
+
 // How the metric's coefficients change, for a relative change in the cell along each direction.
 pub fn tangents(cell: Cell, wavelength: F64, directions: [Cell]) -> List<Metric<F64>> {
   claim result.size == directions.size

@@ -3,12 +3,11 @@
 
 must only panic explicitly
 
-import math { pi }
 import ./convergence { EndedFit }
 import ./fit { Fit }
 import ./least_squares { zeros }
 import ./line { Line }
-import ./metric { sloped_metric_of }
+import ./metric { sine_squared_per_degree, sloped_metric_of }
 import ./pattern { Pattern }
 import ./refit { refit }
 import ./student
@@ -113,7 +112,7 @@ fn deviation(line: Line, rest: EndedFit) -> F64 {
   measured = 0.5 * within_reach.to_radians()
 
   // The line's own error is in degrees of 2θ. This converts it, midway between the two angles.
-  per_degree = 0.5 * (measured + nearest).sin() * (pi / 180.0)
+  per_degree = sine_squared_per_degree(measured + nearest)
   stretch = shift.stretch(bragg)
   var slopes = zeros
   for i, edit slope in slopes {
