@@ -1,6 +1,6 @@
 import ./src/samples {
-  cell_of, copper, exact_line, exact_lines, is_near, model_angle, model_misfit, model_volume,
-  noisy_lines, parameters,
+  cell_of, copper, exact_line, exact_lines, is_near, lines_of, model_angle, model_misfit,
+  model_volume, noisy_lines, parameters,
 }
 
 test "what's reported belongs to the refined cell" (seed: Int, system: System) {
@@ -163,9 +163,7 @@ test "lines that leave a parameter open are refused" {
 
 test "axial lines don't fix β, even at 90°, where its slopes are only rounding" {
   cell = Cell { ..cell_of(:monoclinic), beta: each(90.0, 118.4) }
-  lines = [1, 2, 3].flat_map(
-    n => [exact_line(cell, n, 0, 0), exact_line(cell, 0, n, 0), exact_line(cell, 0, 0, n)].list()
-  )
+  lines = [1, 2, 3].flat_map(n => lines_of(cell, [(n, 0, 0), (0, n, 0), (0, 0, n)]))
   expect refine(:monoclinic, cell, copper, lines) fails :undetermined
 }
 

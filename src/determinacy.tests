@@ -1,7 +1,7 @@
 import ./alignment { Alignment }
 import ./cell { System }
 import ./line { Line }
-import ./samples { cell_of, copper, exact_line, radius }
+import ./samples { cell_of, copper, exact_line, lines_of, radius }
 
 test "a line with very high indices doesn't hide one that fixes another parameter" {
   low = Line { h: 1, k: 0, l: 0, two_theta: 20.0 }
@@ -33,8 +33,7 @@ test "each refined correction needs one more line, and a line's repeats and its 
     (4, 1, -2),
     (1, 5, 1),
   ]
-  needed =
-    indices[..system.directions().size + corrections].map(((h, k, l)) => exact_line(cell, h, k, l))
+  needed = lines_of(cell, indices[..system.directions().size + corrections])
   repeats =
     needed[1..].map(line => Line { ..exact_line(cell, -line.h, -line.k, -line.l), weight: 1e50 })
   pattern = Pattern { wavelength: copper, lines: needed + repeats, alignment }

@@ -51,6 +51,10 @@ pub fn exact_line(cell: Cell, h: Int, k: Int, l: Int) -> Line {
   Line { h, k, l, two_theta: model_angle(cell, h, k, l) }
 }
 
+pub fn lines_of(cell: Cell, indices: [(Int, Int, Int)]) -> List<Line> {
+  indices.map(((h, k, l)) => exact_line(cell, h, k, l))
+}
+
 // Returns 36 lines, at exactly the angles that the cell gives them.
 pub fn exact_lines(cell: Cell) -> List<Line> {
   var lines = List<Line>()

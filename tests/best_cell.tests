@@ -1,14 +1,9 @@
 // If there's a best cell, it's found. These lines are exact, so the best cell is the true one.
 
 import random
-import ../src/samples { cell_of, copper, exact_line, exact_lines, is_near }
-import ../unitcell { Cell, Line, Options, System, refine }
-
-const keep_all = Options { reject_outliers: false }
-
-fn lines_of(cell: Cell, indices: [(Int, Int, Int)]) -> List<Line> {
-  indices.map(((h, k, l)) => exact_line(cell, h, k, l))
-}
+import ../src/samples { cell_of, copper, exact_line, exact_lines, is_near, lines_of }
+import ../unitcell { Cell, Line, System, refine }
+import ./helpers { keep_all, valley_cell, valley_lines, valley_start }
 
 test "an oblique cell is found, though the first steps send b off toward infinity" {
   truth = Cell { a: 19.0, b: 24.0, c: 11.0, alpha: 129.0, beta: 169.0, gamma: 54.0 }
@@ -21,12 +16,8 @@ test "an oblique cell is found, though the first steps send b off toward infinit
 }
 
 test "an oblique cell is found, though the steps crawl along a curved valley" {
-  truth = Cell { a: 8.0, b: 24.0, c: 30.0, alpha: 97.0, beta: 130.0, gamma: 132.0 }
-  start = Cell { ..truth, alpha: 94.0, beta: 128.0, gamma: 126.0 }
-  lines = lines_of(truth, [(1, 0, 0), (0, 1, 0), (0, 0, 1), (1, 1, 0)])
-    + lines_of(truth, [(0, 1, 1), (1, 0, 1), (1, 1, 1), (1, -1, 1)])
-  refined = refine(:triclinic, start, copper, lines)
-  expect is_near(refined.cell, truth, 1e-8) and 50 < refined.steps.size <= 55
+  refined = refine(:triclinic, valley_start, copper, valley_lines())
+  expect is_near(refined.cell, valley_cell, 1e-8) and 50 < refined.steps.size <= 55
 }
 
 test "a line that's pinned by a huge weight doesn't keep the rest from being fitted" {

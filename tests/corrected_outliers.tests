@@ -2,9 +2,8 @@
 
 import random
 import ../src/samples { cell_of, copper, exact_line, misaligned, noisy_lines, radius }
-import ../unitcell { Alignment, Corrections, Line, Options, refine }
-
-const keep_all = Options { reject_outliers: false }
+import ../unitcell { Alignment, Corrections, Line, refine }
+import ./helpers { keep_all }
 
 fn each_refining() -> Alignment {
   each(

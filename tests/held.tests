@@ -1,12 +1,11 @@
 // Corrections that are held at a given value.
 
 import ../src/samples {
-  cell_of, copper, exact_line, exact_lines, is_near, misaligned, model_angle,
-  model_corrected_misfit, model_shift, noisy_lines, radius,
+  cell_of, copper, exact_lines, is_near, misaligned, model_angle, model_corrected_misfit,
+  model_shift, noisy_lines, radius,
 }
-import ../unitcell { Alignment, Cell, Corrections, Line, Options, System, refine }
-
-const keep_all = Options { reject_outliers: false }
+import ../unitcell { Alignment, Corrections, Line, System, refine }
+import ./helpers { keep_all, valley_cell, valley_lines, valley_start }
 
 fn holding(corrections: Corrections) -> Alignment {
   Alignment(offset: :held(corrections.offset), height: :held(corrections.height), radius: radius)
@@ -53,20 +52,11 @@ test "a line is judged by its corrected angle" {
   expect outliers == if is_rejected { [7] } else { [] }
 }
 
-// With these lines and a nearly flat cell, the damped steps crawl until they leap.
-fn valley_lines(cell: Cell) -> List<Line> {
-  [(1, 0, 0), (0, 1, 0), (0, 0, 1), (1, 1, 0), (0, 1, 1), (1, 0, 1), (1, 1, 1), (1, -1, 1)].map(
-    ((h, k, l)) => exact_line(cell, h, k, l)
-  )
-}
-
 test "the leap allows for the corrections" {
-  truth = Cell { a: 8.0, b: 24.0, c: 30.0, alpha: 97.0, beta: 130.0, gamma: 132.0 }
-  start = Cell { ..truth, alpha: 94.0, beta: 128.0, gamma: 126.0 }
   held = each_large_correction()
-  lines = misaligned(valley_lines(truth), truth, held)
-  refined = refine(:triclinic, start, copper, lines, alignment: holding(held))
-  expect is_near(refined.cell, truth, 1e-8) and 50 < refined.steps.size <= 55
+  lines = misaligned(valley_lines(), valley_cell, held)
+  refined = refine(:triclinic, valley_start, copper, lines, alignment: holding(held))
+  expect is_near(refined.cell, valley_cell, 1e-8) and 50 < refined.steps.size <= 55
 }
 
 test "whether a line can diffract depends on the cell alone" {
@@ -103,13 +93,11 @@ test "a line that the offset takes below 0° is rejected, though its sin²θ is 
 }
 
 test "a line that's corrected to below 0° doesn't spoil the leap" {
-  truth = Cell { a: 8.0, b: 24.0, c: 30.0, alpha: 97.0, beta: 130.0, gamma: 132.0 }
-  start = Cell { ..truth, alpha: 94.0, beta: 128.0, gamma: 126.0 }
   held = Corrections { offset: 10.0 }
   faint = Line { h: 1, k: 0, l: 0, two_theta: 1.0, weight: 1e-12 }
-  lines = misaligned(valley_lines(truth), truth, held) + [faint]
-  refined = refine(:triclinic, start, copper, lines, keep_all, holding(held))
-  expect is_near(refined.cell, truth, 1e-6) and 50 < refined.steps.size <= 55
+  lines = misaligned(valley_lines(), valley_cell, held) + [faint]
+  refined = refine(:triclinic, valley_start, copper, lines, keep_all, holding(held))
+  expect is_near(refined.cell, valley_cell, 1e-6) and 50 < refined.steps.size <= 55
 }
 
 test "no cell fits a line that's corrected to 0° or less, even when its misfit vanishes" {

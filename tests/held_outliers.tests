@@ -1,10 +1,11 @@
 // The search for outliers, when some of the cell's parameters are held.
 
 import random
-import ../src/samples { cell_of, choice_of, copper, exact_line, model_directions, noisy_lines }
-import ../unitcell { Options, System, refine }
-
-const keep_all = Options { reject_outliers: false }
+import ../src/samples {
+  cell_of, choice_of, copper, exact_line, lines_of, model_directions, noisy_lines,
+}
+import ../unitcell { System, refine }
+import ./helpers { hk0_lines, keep_all }
 
 test "only the parameters that are still free take from the lines to spare" {
   (system, held) = (each(System.all), choice_of(each(1, 12, 42, 63)))
@@ -19,7 +20,7 @@ test "only the parameters that are still free take from the lines to spare" {
     (1, 4, -2),
   ] + [(2, 2, 1), (3, -2, 2), (1, -1, 3), (2, 3, -2), (3, 3, 1), (2, 1, -3)]
   count = model_directions(system, held).size + spare_lines
-  var lines = indices[..count].map(((h, k, l)) => exact_line(truth, h, k, l))
+  var lines = lines_of(truth, indices[..count])
 
   // One more is bad than may be rejected, and each stands out from those after it.
   for position in 0..=rejected { lines[position].two_theta += F64(0.002).powi(position) * 2.0 }
@@ -63,8 +64,7 @@ test "a line is judged by how much it adds to the misfit of a fit with the same 
 test "the only line that depends on c can be checked once c is held" {
   system = each(System.hexagonal, System.monoclinic)
   truth = cell_of(system)
-  var lines =
-    [1, 2, 3, 4].flat_map(h => [exact_line(truth, h, 0, 0), exact_line(truth, h, 1, 0)].list())
+  var lines = hk0_lines(truth)
   lines.push(exact_line(truth, 1, 0, 2))
   lines[8].two_theta += 0.5
   expect refine(system, truth, copper, lines, held: [:beta]).outliers.is_empty()

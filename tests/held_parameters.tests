@@ -2,15 +2,13 @@
 
 import random
 import ../src/samples {
-  cell_of, choice_of, copper, exact_line, exact_lines, is_near, misaligned, model_angle,
+  cell_of, choice_of, copper, exact_line, exact_lines, is_near, lines_of, misaligned, model_angle,
   model_corrected_misfit, model_directions, model_misfit, model_volume, noisy_lines, parameters,
-  radius,
 }
 import ../unitcell {
   Alignment, Cell, Corrections, Line, Options, Parameter, Refinement, System, refine,
 }
-
-const keep_all = Options { reject_outliers: false }
+import ./helpers { alignment_of, keep_all }
 
 test "with nothing to refine, one fitted line is enough, and no step is needed" {
   system = each(System.all)
@@ -42,11 +40,7 @@ test "a well-spread pattern reaches its best fit around the held parameters, fro
   (truth, held) = (cell_of(system), choice_of(rng.below(64)))
   needed = Corrections { offset: rng.float() - 0.5, height: 2.0 * rng.float() - 1.0 }
   lines = misaligned(noisy_lines(truth, seed), truth, needed)
-  alignment = Alignment(
-    offset: if refines_offset { :refined(0.0) } else { :held(needed.offset) },
-    height: if refines_height { :refined(0.0) } else { :held(needed.height) },
-    radius: radius,
-  )
+  alignment = alignment_of(refines_offset, refines_height, held: needed)
 
   // The held parameters are out too, so the residuals can be large.
   var off_by = [0.0; 6]
@@ -123,10 +117,6 @@ test "to hold only angles that the system fixes changes nothing" {
     == refine(system, start, copper, lines)
 }
 
-fn lines_of(cell: Cell, indices: [(Int, Int, Int)]) -> List<Line> {
-  indices.map(((h, k, l)) => exact_line(cell, h, k, l))
-}
-
 test "in an oblique cell, h k 0 lines can fix three parameters, but not any three" {
   truth = cell_of(:triclinic)
   lines = lines_of(truth, [(1, 0, 0), (0, 1, 0), (1, 1, 0), (1, -1, 0), (2, 1, 0), (1, -3, 0)])
@@ -186,7 +176,7 @@ test "the leap keeps to the held parameters, when a line is pinned by a huge wei
   system = each(System.all)
   (truth, held) = (cell_of(system), [each(Parameter.all)])
   needed = Corrections { offset: each(0.0, 0.5) }
-  alignment = Alignment(offset: if needed.offset == 0.0 { :held(0.0) } else { :refined(0.0) })
+  alignment = alignment_of(refines_offset: needed.offset != 0.0, refines_height: false)
   var lines = misaligned(exact_lines(truth), truth, needed)
   lines[35].weight = each(1e10, 1e14)
 
@@ -233,8 +223,8 @@ test "a start on a ridge, where a symmetric pattern gives β no slope, isn't tak
   }
 
   on_ridge = refined.steps.count(step => step.cell.beta.is_near(90.0, 1e-6))
-  hurried = Options { ..keep_all, max_steps: on_ridge }
-  expect refine(system, start, copper, lines, hurried, held: held) fails :not_converged
+  few_steps = Options { ..keep_all, max_steps: on_ridge }
+  expect refine(system, start, copper, lines, few_steps, held: held) fails :not_converged
 
   tilted = refine(system, Cell { ..start, beta: 100.0 }, copper, lines, keep_all, held: held)
   expect refined.misfit.is_near(tilted.misfit, 1e-9)

@@ -3,9 +3,10 @@
 
 import random
 import ../src/samples {
-  cell_of, choice_of, copper, exact_line, misaligned, model_directions, radius,
+  cell_of, choice_of, copper, exact_line, lines_of, misaligned, model_directions,
 }
 import ../unitcell { Alignment, Cell, Corrections, Line, Options, Parameter, Refinement, System }
+import ./helpers { alignment_of, with_noise }
 
 data Call {
   system: System,
@@ -67,8 +68,7 @@ fn low_lines(cell: Cell, count: Size, edit rng: random.Rng) -> List<Line> {
   all.dedup_by(line => (1e6 * line.two_theta).round())
   var lines = rng.sample(all.first_items(count + rng.below(2 * count)), count)
   lines.sort_by(line => line.two_theta)
-  for edit line in lines { line.two_theta += 0.003 * rng.normal() }
-  lines
+  with_noise(lines, 0.003, edit rng)
 }
 
 // Misreads a line by 0.1° to 5°, or gets one of its indices wrong.
@@ -87,11 +87,8 @@ test "a line that the others plainly miss is rejected, whatever is held or refin
   system: System,
 ) {
   (refines_offset, refines_height) = (each(false, true), each(false, true))
-  alignment = Alignment(
-    offset: if refines_offset { :refined(0.0) } else { :held(0.1) },
-    height: if refines_height { :refined(0.0) } else { :held(-0.2) },
-    radius: radius,
-  )
+  needed = Corrections { offset: 0.1, height: -0.2 }
+  alignment = alignment_of(refines_offset, refines_height, held: needed)
 
   var rng = random.new(seed)
   (truth, held) = (cell_of(system), choice_of(rng.below(64) & rng.below(64)))
@@ -101,7 +98,7 @@ test "a line that the others plainly miss is rejected, whatever is held or refin
 
   unknowns = directions.size + [refines_offset, refines_height].count(is_refined => is_refined)
   read = low_lines(truth, unknowns + rng.between(4, 7), edit rng)
-  good = misaligned(read, truth, Corrections { offset: 0.1, height: -0.2 })
+  good = misaligned(read, truth, needed)
   for bad in [0, 1, rng.below(good.size)] {
     var lines = copy good
     lines[bad] = slipped(lines[bad], edit rng)
@@ -113,8 +110,8 @@ test "any slip in one index of a short monoclinic pattern is caught, whichever p
   truth = cell_of(:monoclinic)
   indices = [(0, 2, 0), (1, 1, 0), (0, 2, 1), (1, 2, -1), (0, 4, 0), (1, 3, 0), (1, 4, -1)].list()
     + [(2, 2, -1), (1, 5, 0)]
-  var rng = random.new(1), good = indices.map(((h, k, l)) => exact_line(truth, h, k, l))
-  for edit line in good { line.two_theta += 0.003 * rng.normal() }
+  var rng = random.new(1)
+  good = with_noise(lines_of(truth, indices), 0.003, edit rng)
 
   (held, bad) = (each(Parameter.all), each(0..good.size))
   for slip in [-2, -1, 1, 2] {

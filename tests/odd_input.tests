@@ -1,10 +1,11 @@
 // Whatever is handed in, the answer is a failure or a sound refinement, and never a panic.
 
 import random
-import ../src/samples { cell_of, copper, noisy_lines, parameters, radius }
+import ../src/samples { cell_of, copper, noisy_lines, parameters }
 import ../unitcell {
-  Alignment, Cell, Line, Options, Parameter, Refinement, System, Treatment, refine,
+  Alignment, Cell, Corrections, Line, Options, Parameter, Refinement, System, Treatment, refine,
 }
+import ./helpers { alignment_of }
 
 fn expect_sound(refined: Refinement, lines: [Line]) {
   expect refined.cell.is_possible()
@@ -99,12 +100,8 @@ test "corrections, and lines that have nothing to do with the cell" (
   refines_height: Bool,
 ) {
   var rng = random.new(seed)
-  (offset, height) = (20.0 * rng.float() - 10.0, 48.0 * rng.float() - 24.0)
-  alignment = Alignment(
-    offset: if refines_offset { :refined(offset) } else { :held(offset) },
-    height: if refines_height { :refined(height) } else { :held(height) },
-    radius: radius,
-  )
+  given = Corrections { offset: 20.0 * rng.float() - 10.0, height: 48.0 * rng.float() - 24.0 }
+  alignment = alignment_of(refines_offset, refines_height, held: given, start: given)
 
   lines = unrelated_lines(edit rng)
   refined = refine(system, cell_of(system), copper, lines, alignment: alignment) catch failure {
@@ -113,8 +110,8 @@ test "corrections, and lines that have nothing to do with the cell" (
   }
 
   expect_sound(refined, lines)
-  expect refines_offset or refined.corrections.offset == offset
-  expect refines_height or refined.corrections.height == height
+  expect refines_offset or refined.corrections.offset == given.offset
+  expect refines_height or refined.corrections.height == given.height
 }
 
 test "any held parameters, and lines that have nothing to do with the cell" (
@@ -125,7 +122,7 @@ test "any held parameters, and lines that have nothing to do with the cell" (
 ) {
   var rng = random.new(seed)
   start = cell_of(system)
-  alignment = Alignment(offset: if refines_offset { :refined(0.0) } else { :held(0.0) })
+  alignment = alignment_of(refines_offset, refines_height: false)
   lines = unrelated_lines(edit rng)
   refined = refine(system, start, copper, lines, alignment: alignment, held: held) catch failure {
     expect failure is :undetermined | :not_converged

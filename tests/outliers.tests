@@ -1,8 +1,11 @@
-import random
-import ../src/samples { cell_of, copper, exact_line, exact_lines, is_near, noisy_lines, parameters }
-import ../unitcell { Line, Options, System, refine }
+// The search for outliers, with nothing held and no corrections.
 
-const keep_all = Options { reject_outliers: false }
+import random
+import ../src/samples {
+  cell_of, copper, exact_line, exact_lines, is_near, lines_of, noisy_lines, parameters,
+}
+import ../unitcell { Line, Options, System, refine }
+import ./helpers { hk0_lines, keep_all, with_noise }
 
 test "a bad line is rejected, and the result is the one for a weight of 0" {
   system = each(System.all)
@@ -138,8 +141,7 @@ test "a line that would send c to infinity is rejected" {
 
 test "when only two lines fix c and they disagree, both are kept, and their residuals show it" {
   truth = cell_of(:hexagonal)
-  var lines =
-    [1, 2, 3, 4].flat_map(h => [exact_line(truth, h, 0, 0), exact_line(truth, h, 1, 0)].list())
+  var lines = hk0_lines(truth)
   lines.extend([exact_line(truth, 0, 0, 2), exact_line(truth, 0, 0, 4)])
   lines[each(8, 9)].two_theta += 0.5
   refined = refine(:hexagonal, truth, copper, lines)
@@ -149,8 +151,7 @@ test "when only two lines fix c and they disagree, both are kept, and their resi
 
 test "the only line that fixes c is kept, and doesn't stop others from being judged" {
   truth = cell_of(:hexagonal)
-  var lines =
-    [1, 2, 3, 4].flat_map(h => [exact_line(truth, h, 0, 0), exact_line(truth, h, 1, 0)].list())
+  var lines = hk0_lines(truth)
   lines.push(exact_line(truth, 1, 0, 2))
   for position in [3, 8] { lines[position].two_theta += 0.5 }
   expect refine(:hexagonal, truth, copper, lines).outliers == [3]
@@ -183,9 +184,9 @@ test "a call that runs out of steps fails, and doesn't keep the bad line" {
   expect refine(:triclinic, truth, copper, lines).outliers == [5]
 
   // Two steps are just enough to fit all the lines, but not to fit them without the bad one.
-  hurried = Options { max_steps: 2 }
+  few_steps = Options { max_steps: 2 }
   expect refine(:triclinic, truth, copper, lines, Options { ..keep_all, max_steps: 2 }) succeeds
-  expect refine(:triclinic, truth, copper, lines, hurried) fails :not_converged
+  expect refine(:triclinic, truth, copper, lines, few_steps) fails :not_converged
 }
 
 test "a limit on steps can fail a call, but never changes what it returns" (
@@ -197,13 +198,13 @@ test "a limit on steps can fail a call, but never changes what it returns" (
   for _ in 0..5 {
     var lines = rng.sample(noisy_lines(truth, rng.below(1000)), 14)
     lines[0].two_theta += [0.4, 4.0][rng.below(2)]
-    unhurried = refine(system, truth, copper, lines) catch :undetermined { continue }
+    unlimited = refine(system, truth, copper, lines) catch :undetermined { continue }
     for max_steps in 1..=6 {
-      hurried = refine(system, truth, copper, lines, Options { max_steps }) catch :not_converged {
+      limited = refine(system, truth, copper, lines, Options { max_steps }) catch :not_converged {
         continue
       }
 
-      expect hurried == unhurried
+      expect limited == unlimited
     }
   }
 }
@@ -244,9 +245,15 @@ test "whatever the weights, a line that the others show to be far out is rejecte
 
 test "a bad line is rejected, though a fit that keeps it crawls until it runs out of steps" {
   truth = cell_of(:rhombohedral)
-  lines = [(1, 0, 0), (1, 1, 0), (1, 1, 1), (1, -1, 0), (2, 1, 0), (2, 1, 1), (2, 2, 1)].map(
-    ((h, k, l)) => exact_line(truth, h, k, l)
-  ) + [Line { h: 1, k: 1, l: 1, two_theta: 100.0, weight: 1e4 }]
+  lines = lines_of(truth, [
+    (1, 0, 0),
+    (1, 1, 0),
+    (1, 1, 1),
+    (1, -1, 0),
+    (2, 1, 0),
+    (2, 1, 1),
+    (2, 2, 1),
+  ]) + [Line { h: 1, k: 1, l: 1, two_theta: 100.0, weight: 1e4 }]
   expect refine(:rhombohedral, truth, copper, lines, keep_all) fails :not_converged
   refined = refine(:rhombohedral, truth, copper, lines)
   expect refined.outliers == [7] and is_near(refined.cell, truth, 1e-10)
@@ -254,8 +261,7 @@ test "a bad line is rejected, though a fit that keeps it crawls until it runs ou
 
 test "two lines that alone fix c and disagree don't hide a bad line among the rest" {
   truth = cell_of(:hexagonal)
-  var lines =
-    [1, 2, 3, 4].flat_map(h => [exact_line(truth, h, 0, 0), exact_line(truth, h, 1, 0)].list())
+  var lines = hk0_lines(truth)
   lines.extend([exact_line(truth, 0, 0, 2), exact_line(truth, 0, 0, 4)])
   lines[9].two_theta += 2.0
   lines[3].two_theta += 0.5
@@ -283,8 +289,7 @@ test "the lines that can be checked are judged, whatever is wrong with those tha
     lines.push(Line { ..line, two_theta: line.two_theta + 3.0 * rng.float().powi(3) })
   }
 
-  for edit line in lines { line.two_theta += 0.01 * rng.normal() }
-  outliers = refine(system, truth, copper, lines).outliers
+  outliers = refine(system, truth, copper, with_noise(lines, 0.01, edit rng)).outliers
   expect bad.all(position => outliers.has(position))
   expect outliers.all(position => position < checkable)
 }
@@ -335,9 +340,7 @@ test "at any angle, a line is judged by how much it adds to the misfit" (seed: I
 test "a bad line is found from the starting cell, if the fit that keeps it runs off" {
   truth = cell_of(:tetragonal)
   bad = Line { h: 2, k: 0, l: 0, two_theta: 80.0, weight: 100.0 }
-  lines = [bad] + [(3, 2, 1), (3, 2, 2), (2, 0, 1), (2, 2, 2), (3, 1, 2)].map(
-    ((h, k, l)) => exact_line(truth, h, k, l)
-  )
+  lines = [bad] + lines_of(truth, [(3, 2, 1), (3, 2, 2), (2, 0, 1), (2, 2, 2), (3, 1, 2)])
   expect refine(:tetragonal, truth, copper, lines, keep_all) fails :not_converged
   expect refine(:tetragonal, truth, copper, lines).outliers == [0]
 }

@@ -5,9 +5,8 @@ import ../src/samples {
   cell_of, copper, exact_lines, is_near, misaligned, model_corrected_misfit, model_volume,
   noisy_lines, parameters, radius,
 }
-import ../unitcell { Alignment, Corrections, Line, Options, Refinement, System, refine }
-
-const keep_all = Options { reject_outliers: false }
+import ../unitcell { Alignment, Corrections, Line, Refinement, System, refine }
+import ./helpers { alignment_of, keep_all }
 
 // What to refine from 0, and true corrections that each shift a line by up to 0.5°.
 fn each_misalignment() -> (Alignment, Corrections) {
@@ -145,11 +144,8 @@ test "adding the same amount to every angle and to the given offset changes only
 
   amount = 14.0 * rng.float() - 5.0
   [plain, moved] = [0.0, amount].map(added => {
-    alignment = Alignment(
-      offset: if refines_offset { :refined(added) } else { :held(0.1 + added) },
-      height: if refines_height { :refined(0.0) } else { :held(0.2) },
-      radius: radius,
-    )
+    held = Corrections { offset: 0.1 + added, height: 0.2 }
+    alignment = alignment_of(refines_offset, refines_height, held, Corrections { offset: added })
 
     shifted = lines.map(line => Line { ..line, two_theta: line.two_theta + added })
     refine(system, system.tie(truth * 1.01), copper, shifted, alignment: alignment)

@@ -4,20 +4,14 @@
 // cell's refinement says what's right: if it needs more than the held a, they fit best at 90°.
 
 import random
-import ../src/samples { cell_of, copper, exact_line, misaligned, radius }
-import ../unitcell { Alignment, Cell, Corrections, Line, Options, Parameter, System, refine }
+import ../src/samples { cell_of, copper, exact_line, misaligned }
+import ../unitcell { Cell, Corrections, Line, Options, Parameter, System, refine }
+import ./helpers { alignment_of, keep_all, with_noise }
 
-const keep_all = Options { reject_outliers: false }
 const upright = cell_of(:orthorhombic)
 
 fn textured_lines(cell: Cell) -> List<Line> {
   [0, 1, 2, 3].flat_map(k => [1, 2, 3, 4].map(h => exact_line(cell, h + k, k, 0)))
-}
-
-fn with_noise(lines: [Line], edit rng: random.Rng) -> List<Line> {
-  var noisy = copy lines
-  for edit line in noisy { line.two_theta += 0.01 * rng.normal() }
-  noisy
 }
 
 // Draws an angle that's from 0.1° to 1.8° away from 90°.
@@ -37,14 +31,9 @@ test "h k 0 lines are undetermined just when they need more than the held a" (
 ) {
   var rng = random.new(seed)
   (system, held) = each_with_beta_free()
-  alignment = Alignment(
-    offset: if refines_offset { :refined(0.0) } else { :held(0.1) },
-    height: if refines_height { :refined(0.0) } else { :held(-0.2) },
-    radius: radius,
-  )
-
   needed = Corrections { offset: 0.1, height: -0.2 }
-  lines = with_noise(misaligned(textured_lines(upright), upright, needed), edit rng)
+  alignment = alignment_of(refines_offset, refines_height, held: needed)
+  lines = with_noise(misaligned(textured_lines(upright), upright, needed), 0.01, edit rng)
   model = refine(:orthorhombic, upright, copper, lines, keep_all, alignment, [:c])
   start = Cell { ..upright, b: upright.b * 1.02, beta: near_right(edit rng) }
   refined = refine(system, start, copper, lines, keep_all, alignment, held) catch failure {
@@ -60,20 +49,20 @@ test "a fit takes about as few steps to find its lines undetermined as it would 
 ) {
   var rng = random.new(seed)
   (system, held) = each_with_beta_free()
-  lines = with_noise(textured_lines(Cell { ..upright, a: upright.a * 1.001 }), edit rng)
+  lines = with_noise(textured_lines(Cell { ..upright, a: upright.a * 1.001 }), 0.01, edit rng)
   start = Cell { ..upright, b: upright.b * 1.02, beta: near_right(edit rng) }
-  hurried = Options { ..keep_all, max_steps: 10 }
-  expect refine(system, start, copper, lines, hurried, held: held) fails :undetermined
+  few_steps = Options { ..keep_all, max_steps: 10 }
+  expect refine(system, start, copper, lines, few_steps, held: held) fails :undetermined
 }
 
 test "a fit that runs out of steps beside 90° isn't taken for an undetermined one" {
   truth = Cell { ..upright, beta: each(90.01, 90.1, 90.3) }
   (start, lines) = (Cell { ..truth, beta: 91.0 }, textured_lines(truth))
-  unhurried = refine(:monoclinic, start, copper, lines, held: [:a, :c])
-  expect unhurried.cell.beta.is_near(truth.beta, 1e-6)
+  unlimited = refine(:monoclinic, start, copper, lines, held: [:a, :c])
+  expect unlimited.cell.beta.is_near(truth.beta, 1e-6)
 
-  hurried = Options { max_steps: each(0..unhurried.steps.size) }
-  expect refine(:monoclinic, start, copper, lines, hurried, held: [:a, :c]) fails :not_converged
+  few_steps = Options { max_steps: each(0..unlimited.steps.size) }
+  expect refine(:monoclinic, start, copper, lines, few_steps, held: [:a, :c]) fails :not_converged
 }
 
 test "calculated lines that fit exactly at 90° are undetermined too" {
@@ -104,7 +93,7 @@ test "lines are undetermined at their best fit, whatever angles they can't fix t
 test "a misread line is judged against the others' best fit, even if that's at 90°" (seed: Int) {
   var rng = random.new(seed)
   (system, held) = each_with_beta_free()
-  var lines = with_noise(textured_lines(upright), edit rng)
+  var lines = with_noise(textured_lines(upright), 0.01, edit rng)
   lines[rng.below(lines.size)].two_theta += [-1.0, 1.0][rng.below(2)] * (0.2 + 3.0 * rng.float())
 
   // A good line that's lost by chance could tip the balance, so those draws are left aside.
@@ -123,7 +112,7 @@ test "a misread line is judged against the others' best fit, even if that's at 9
 test "a good line that fixes β is kept, though the others fit best at 90°" (seed: Int) {
   var rng = random.new(seed)
   start = Cell { ..upright, beta: near_right(edit rng) }
-  textured = with_noise(textured_lines(Cell { ..upright, a: upright.a * 1.001 }), edit rng)
+  textured = with_noise(textured_lines(Cell { ..upright, a: upright.a * 1.001 }), 0.01, edit rng)
   others = refine(:orthorhombic, upright, copper, textured, keep_all, held: [:a, :c]).cell
 
   // They miss it by up to 0.6°, but the tilt that it asks for hardly moves them.
@@ -140,7 +129,7 @@ test "a calculated line that fixes β at 90° isn't rejected for the others' rou
 fn expect_large_tilt_ruled_out(seed: Int) {
   var rng = random.new(seed)
   (system, held) = each_with_beta_free()
-  textured = with_noise(textured_lines(upright), edit rng)
+  textured = with_noise(textured_lines(upright), 0.01, edit rng)
   model = refine(:orthorhombic, upright, copper, textured, keep_all, held: [:c]).cell
 
   // With this a, they fit best from 0.01° to 1° off 90°. A tilt of 10° moves them by degrees.
