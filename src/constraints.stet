@@ -43,7 +43,9 @@ pub fn Constraints.free_angles(self) -> Size {
 // fixes the angles, to hold a length is just to hold its coefficients in the metric. If not, each
 // parameter depends on several of them, and not linearly.
 pub fn Constraints.is_curved(self) -> Bool {
-  @system is :rhombohedral | :monoclinic | :triclinic and not @held_directions().is_empty()
+  @system is :rhombohedral | :monoclinic | :triclinic
+    and not @held.is_empty()
+    and @system.directions().any(direction => @forbids(direction))
 }
 
 fn Constraints.forbids(self, direction: Cell) -> Bool {

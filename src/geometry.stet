@@ -33,7 +33,7 @@ pub fn sine_of<T: Elementary>(degrees: T) -> T { (degrees * (pi / 180.0)).sin() 
 // polytype's on rhombohedral axes.
 pub data HalfAngleSines<T: Elementary> { p: T, q: T, r: T, s: T }
 
-pub fn half_angle_sines<T: Elementary>(alpha: T, beta: T, gamma: T) -> HalfAngleSines<T> {
+pub inline fn half_angle_sines<T: Elementary>(alpha: T, beta: T, gamma: T) -> HalfAngleSines<T> {
   half = (alpha + beta + gamma) * 0.5
   HalfAngleSines {
     p: sine_of(half - alpha),
@@ -45,4 +45,4 @@ pub fn half_angle_sines<T: Elementary>(alpha: T, beta: T, gamma: T) -> HalfAngle
 
 // The product is (V / 2abc)², where V is the cell's volume. It can underflow in a very sharp cell,
 // so `times` goes in first.
-pub fn HalfAngleSines.product(self, times: F64 = 1.0) -> T { @p * times * @q * @r * @s }
+pub inline fn HalfAngleSines.product(self, times: F64 = 1.0) -> T { @p * times * @q * @r * @s }
