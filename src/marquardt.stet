@@ -47,8 +47,7 @@ pub fn descend(
   EndedFit.of(fit)
 }
 
-// Marquardt's own move. Finishing its trial lowers the damping if it's accepted, and else raises
-// it.
+// Marquardt's own move. The damping falls if its trial is accepted, and rises if it's reverted.
 fn damped_step(standing: Standing) -> Move {
   if standing.is_settled or standing.is_stuck { return :stop }
   :step(standing.linearized.problem.solve(standing.fit.damping))

@@ -1,4 +1,5 @@
-// What a fit tries when Marquardt's damped steps would crawl, stick or stop short.
+// What a fit tries when Marquardt's damped steps would crawl, stick or stop short. In order, the
+// rescues are a leap to the best cell, a leap to a fold, and a step by the misfit's curvature.
 
 must only panic explicitly
 
@@ -22,10 +23,10 @@ const steps_before_scout = 400
 // found some other way. The fit ends after a `:last_leap`, even if that's reverted.
 pub type Move = step(Row) | leap(Cell, Corrections) | last_leap(Cell, Corrections) | stop
 
-// Which of the rescues that a fit gets only once are still left to it.
+// What a fit may still try. It leaps to the best cell only once, and scouts early only once.
 pub type Rescues { may_leap: Bool = true, may_scout_early: Bool }
 
-// With only one angle free, no better fit lies past a fold, so it's safe to scout early.
+// It takes several free angles for a fold to lie on the way to a better fit.
 pub fn Rescues.new(constraints: Constraints, may_end_at_first_fold: Bool) -> Rescues {
   Rescues { may_scout_early: may_end_at_first_fold or constraints.free_angles() == 1 }
 }

@@ -20,8 +20,7 @@ const false_alarm_chance = 0.01
 const least_outlier = 1e-6
 
 // The rest plainly miss a line if Student's t, by what it really adds to their misfit, is over
-// twice its limit. If the limit itself were enough, this second test would lose more good lines by
-// chance.
+// twice its limit. At the limit itself, this second test would lose more good lines by chance.
 const plain_miss = 2.0
 
 // Whether one of the suspects lies too far from where the rest predict it.
